@@ -1,0 +1,92 @@
+// Reads a lesson, which has a line for each thing that the teacher does:
+//
+//     0.5 stroke 10,20 11,22 14,23
+//     3 erase 1
+import ./geometry { Point, Points }
+
+type Thousandths = Decimal(3)
+
+// Time since the lesson began. The limit, some 31 years, keeps counts of bytes within 64 bits.
+pub type Seconds = Thousandths where 0 <= it <= 1_000_000_000
+
+// A stroke's position in the order of drawing. It starts at 0, though people count from 1.
+pub type StrokeId = Size
+
+pub type Action = draw(Points) | erase(StrokeId)
+pub data Event { time: Seconds, action: Action }
+
+// The events are in order of time, and each erasure is of a stroke that's on the board.
+pub type Lesson {
+  pub readonly events: List<Event> = [],
+  pub readonly is_on_board: List<Bool> = [],  // For each stroke, after the last event.
+}
+
+pub table Mistake | message: Str {
+  not_utf8        | "the line isn't UTF-8"
+  bad_time        | "expected a time from 0 to 1000000000 seconds, with at most 3 decimal places"
+  out_of_order    | "the time is earlier than the one before it"
+  bad_action      | "expected `stroke` or `erase` after the time"
+  no_points       | "a stroke needs at least one point"
+  bad_point       | "expected a point such as 10,-20, made of two 32-bit integers"
+  no_number       | "expected the numbers of the strokes to erase, which count from 1"
+  not_drawn       | "can't erase a stroke that hasn't been drawn"
+  already_erased  | "can't erase a stroke that's already erased"
+}
+
+pub data InvalidLine { line_number: Int, mistake: Mistake }
+
+const byte_order_mark = "\u{feff}"
+
+pub fn parse(text: [u8]) -> Lesson {
+  var lesson = Lesson {}
+  for index, line in (text.strip_prefix(byte_order_mark) else text).split('\n') {
+    lesson.add_line(line) catch mistake { fail InvalidLine { line_number: index + 1, mistake } }
+  }
+
+  lesson
+}
+
+fn Lesson.add_line(edit self, line: [u8]) {
+  (content, _comment) = line.cut('#')
+  words = (content.utf8() else fail Mistake.not_utf8).words().list()
+  if words.is_empty() { return }
+
+  time = parse_time(words[0]) else fail Mistake.bad_time
+  if @events.last() is some(last) and time < last.time { fail Mistake.out_of_order }
+
+  match words[1..] {
+    ["stroke", ..] => @draw(time, words[2..])
+    ["erase", ..] => @erase(time, words[2..])
+    else => fail Mistake.bad_action
+  }
+}
+
+fn Lesson.draw(edit self, time: Seconds, words: [Str]) {
+  points = words.map(word => parse_point(word) else fail Mistake.bad_point)
+  if points.is_empty() { fail Mistake.no_points }
+
+  @events.push(Event { time, action: :draw(points) })
+  @is_on_board.push(true)
+}
+
+fn Lesson.erase(edit self, time: Seconds, words: [Str]) {
+  if words.is_empty() { fail Mistake.no_number }
+
+  for word in words {
+    number = word.to_int() else fail Mistake.no_number
+    if number < 1 { fail Mistake.no_number }
+    if number > @is_on_board.size { fail Mistake.not_drawn }
+
+    id = number - 1
+    if not @is_on_board[id] { fail Mistake.already_erased }
+    @events.push(Event { time, action: :erase(id) })
+    @is_on_board[id] = false
+  }
+}
+
+fn parse_time(word: Str) -> Seconds? { Seconds.of(try Thousandths.read(word)) }
+
+fn parse_point(word: Str) -> Point? {
+  (x, some(y)) = word.cut(',') else return none
+  Point { x: try i32.of(try x.to_int()), y: try i32.of(try y.to_int()) }
+}

@@ -1,0 +1,46 @@
+test "reads strokes and erasures, around comments and blank lines" {
+  lesson = parse("\u{feff}# Sums\r\n0.5 stroke 1,2\t-3,4 # a dash\r\n\n2 stroke 5,6\n2 erase 2 1")
+  expect lesson.events == [
+    Event { time: 0.5, action: :draw([Point { x: 1, y: 2 }, Point { x: -3, y: 4 }]) },
+    Event { time: 2, action: :draw([Point { x: 5, y: 6 }]) },
+    Event { time: 2, action: :erase(1) },
+    Event { time: 2, action: :erase(0) },
+  ]
+}
+
+test "accepts an empty lesson, and the ends of every range" {
+  expect parse("").events.is_empty()
+  expect parse("1000000000 stroke -2147483648,2147483647").events.size == 1
+}
+
+// Returns what's wrong with a line that follows the drawing of stroke 1 at 5 s.
+fn mistake_in(line: [u8]) -> Mistake? {
+  _ = parse(concat(["5 stroke 0,0\n", line])) catch e {
+    if e.line_number != 2 { panic("the first line is valid") }
+    return e.mistake
+  }
+
+  none
+}
+
+test mistake_in {
+  "5 erase 1"                 => none
+  [0xff]                      => :not_utf8
+  "soon stroke 1,1"           => :bad_time
+  "-1 stroke 1,1"             => :bad_time
+  "6.0001 stroke 1,1"         => :bad_time
+  "1000000000.001 stroke 1,1" => :bad_time
+  "4.999 stroke 1,1"          => :out_of_order
+  "6"                         => :bad_action
+  "6 draw 1,1"                => :bad_action
+  "6 stroke"                  => :no_points
+  "6 stroke 1"                => :bad_point
+  "6 stroke 1,2,3"            => :bad_point
+  "6 stroke 1.5,2"            => :bad_point
+  "6 stroke 2147483648,0"     => :bad_point
+  "6 erase"                   => :no_number
+  "6 erase 0"                 => :no_number
+  "6 erase all"               => :no_number
+  "6 erase 2"                 => :not_drawn
+  "6 erase 1 1"               => :already_erased
+}
