@@ -8,3 +8,45 @@ pub Point is Shown {
 
 // The points of one stroke, in the order that the pen visited them.
 pub type Points = List<Point> where it.size > 0
+
+// A length in the board's own units.
+pub type Distance = Decimal(2)
+
+// Returns how far `point` is from the nearest part of the line that joins `start` to `end`. It
+// rounds up, so that a small error isn't reported as none.
+pub fn distance_to_segment(point: Point, start: Point, end: Point) -> Distance {
+  (x, y) = vector(start, point)
+  (along_x, along_y) = vector(start, end)
+  length_squared = along_x * along_x + along_y * along_y
+  progress = x * along_x + y * along_y
+  if progress <= 0 { return distance(point, start) }
+  if progress >= length_squared { return distance(point, end) }
+
+  round_up(100 * (x * along_y - y * along_x).abs() / length_squared.sqrt())
+}
+
+pub fn distance(a: Point, b: Point) -> Distance {
+  (x, y) = vector(a, b)
+  round_up(100 * (x * x + y * y).sqrt())
+}
+
+fn vector(from: Point, to: Point) -> (F64, F64) {
+  (F64(to.x) - F64(from.x), F64(to.y) - F64(from.y))
+}
+
+fn round_up(hundredths: F64) -> Distance {
+  Distance.units(hundredths.ceil().to_int() else panic("32-bit points are under 2^33 apart"))
+}
+
+// The smallest upright rectangle around some points.
+pub data Bounds { low: Point, high: Point }
+
+pub fn bounds(points: [Point]) -> Bounds? {
+  var low = try points.first(), high = low
+  for point in points {
+    low = Point { x: min(low.x, point.x), y: min(low.y, point.y) }
+    high = Point { x: max(high.x, point.x), y: max(high.y, point.y) }
+  }
+
+  Bounds { low, high }
+}

@@ -1,0 +1,24 @@
+fn distance_between(point: (i32, i32), start: (i32, i32), end: (i32, i32)) -> Distance {
+  distance_to_segment(
+    Point { x: point.0, y: point.1 },
+    Point { x: start.0, y: start.1 },
+    Point { x: end.0, y: end.1 },
+  )
+}
+
+test distance_between {
+  (5, 3), (0, 0), (10, 0)   => 3
+  (2, 2), (0, 0), (7, 7)    => 0
+  (0, 1), (0, 0), (1, 1)    => 0.71
+  (1, 0), (0, 0), (1000, 1) => 0.01
+  (13, 4), (0, 0), (10, 0)  => 5  // Past the end, the end is the nearest part.
+  (-2, 0), (0, 0), (10, 0)  => 2
+  (3, 4), (0, 0), (0, 0)    => 5  // A closed loop starts and ends at one point.
+  (2147483647, 0), (-2147483648, -2147483648), (-2147483648, 2147483647) => 4294967295
+}
+
+test "bounds touch the outermost points" {
+  expect bounds([]) is none
+  expect bounds([Point { x: 3, y: -1 }, Point { x: -2, y: 0 }, Point { x: 0, y: 9 }])
+    == Bounds { low: Point { x: -2, y: -1 }, high: Point { x: 3, y: 9 } }
+}

@@ -1,0 +1,68 @@
+// Decides which points of a stroke matter most, as the Douglas-Peucker method does: a straight line
+// stands in for each run of unsent points, and the next point is the one furthest from its line.
+import ./geometry { Distance, Point, Points }
+
+// A rough shape is within a twelfth of its stroke's diagonal, unless that takes more than 16
+// points. Without that limit, one long scribble would hold up the strokes behind it.
+const tolerance_divisor = 12
+const max_main_points = 16
+
+// One unit is only the pen's jitter, however small the stroke is.
+const min_tolerance: Distance = 1
+
+// A run of unsent points. `from` and `to` are the indexes of the sent points on either side.
+pub data Gap { from: Size, furthest: Size, to: Size, error: Distance } where from < furthest < to
+
+// Returns none if there are no points between `from` and `to`.
+pub fn gap_between(points: [Point], from: Size, to: Size) -> Gap? {
+  require from < to < points.size
+  claim (result is none) == (to == from + 1)
+  claim if result is some(gap) { gap.from == from and gap.to == to }
+
+  if to == from + 1 { return none }
+
+  // A tie goes to the point nearest the middle, so that a straight run is halved each time, and
+  // isn't searched again for each of its points.
+  middle = (from + to) / 2
+  var furthest = from + 1, error: Distance = 0
+  for index in from + 1..to {
+    distance = geometry.distance_to_segment(points[index], points[from], points[to])
+    if distance > error
+        or (distance == error and (index - middle).abs() < (furthest - middle).abs()) {
+      furthest = index
+      error = distance
+    }
+  }
+
+  Gap { from, furthest, to, error }
+}
+
+// Returns the gaps that remain once the points at `sent`, which is in rising order, have been sent.
+pub fn gaps(points: [Point], sent: [Size]) -> List<Gap> {
+  var found = List<Gap>()
+  for i in 1..sent.size {
+    if gap_between(points, sent[i - 1], sent[i]) is some(gap) { found.push(gap) }
+  }
+
+  found
+}
+
+// Returns the indexes of the points that make the stroke's rough shape, in rising order. They
+// include both of its ends.
+pub fn main_points(points: Points) -> List<Size> {
+  if points.size == 1 { return [0] }
+
+  box = geometry.bounds(points) else panic("a stroke has a point")
+  tolerance = max(geometry.distance(box.low, box.high).div(tolerance_divisor, :down), min_tolerance)
+
+  var chosen: List<Size> = [0, points.size - 1]
+  while chosen.size < max_main_points {
+    remaining = gaps(points, chosen)
+    worst = remaining.max_by(gap => gap.error) else break
+    if worst.error <= tolerance { break }
+    chosen.push(worst.furthest)
+    chosen.sort()
+  }
+
+  chosen
+}
