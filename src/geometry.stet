@@ -9,6 +9,10 @@ pub Point is Shown {
 // The points of one stroke, in the order that the pen visited them.
 pub type Points = List<Point> where it.size > 0
 
+// A move that's no longer, in either direction, than the board is wide.
+pub data Offset { x: Delta, y: Delta }
+pub type Delta = Int where -(1 << 32) < it < 1 << 32
+
 // A length in the board's own units.
 pub type Distance = Decimal(2)
 
