@@ -4,7 +4,7 @@
 //     3 erase 1
 import ./geometry { Point, Points }
 
-type Thousandths = Decimal(3)
+pub type Thousandths = Decimal(3)
 
 // Time since the lesson began. The limit, some 31 years, keeps counts of bytes within 64 bits.
 pub type Seconds = Thousandths where 0 <= it <= 1_000_000_000

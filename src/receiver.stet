@@ -1,0 +1,38 @@
+// The pupil's end of the link, which works out when each message of a stream arrives.
+import cursor { Cursor }
+import ./link { Allowance }
+import ./message { Message }
+
+pub type Receiver {
+  input: Cursor,
+  pub readonly allowance: Allowance,
+  pub readonly slot: Int,  // How many slots had ended when the last message was complete.
+}
+
+pub type StreamError = not_a_stream | bad_allowance | over_allowance | too_long | bytes_after_end
+
+pub fn Receiver.new(stream: [u8]) -> Receiver {
+  var input = cursor.new(stream)
+  magic = input.bytes(link.magic.size) catch _ { fail StreamError.not_a_stream }
+  if magic != link.magic.bytes { fail StreamError.not_a_stream }
+
+  allowance = Allowance.of(message.read_size(edit input)) else fail StreamError.bad_allowance
+  Receiver { slot: input.position(), input, allowance }
+}
+
+pub fn Receiver.bytes_read(self) -> Size { @input.position() }
+
+pub fn Receiver.receive(edit self) -> Message {
+  // No stream can make its bytes arrive faster than one in each slot.
+  claim if succeeds { old @input.rest.size - @input.rest.size <= @slot - old @slot }
+
+  unread = @input.remaining()
+  next = message.read(edit @input)
+  size = unread - @input.remaining()
+  slots = if next is :wait(pause) { pause } else { size }
+  if slots < size { fail StreamError.over_allowance }
+  if next is :end and not @input.is_at_end() { fail StreamError.bytes_after_end }
+
+  @slot = @slot.checked_add(slots) else fail StreamError.too_long
+  next
+}

@@ -1,0 +1,60 @@
+// The teacher's end of the link. Every byte of a stream is written here, and pays for its slot.
+import leb128
+import ./lesson { StrokeId }
+import ./link { Allowance, Slot }
+import ./message { Age, Message }
+
+pub type Sender {
+  pub readonly bytes: List<u8>,
+  pub readonly slot: Int,                     // The first slot that's still free.
+  pub readonly is_on_board: List<Bool> = [],  // For each stroke that has been sent.
+}
+  // The stream is never ahead of its allowance, and can't make up for quiet time with a burst.
+  claim @bytes.size <= @slot
+  claim every method { 0 <= @bytes.size - old @bytes.size <= @slot - old @slot }
+
+pub fn Sender.new(allowance: Allowance) -> Sender {
+  var bytes = copy link.magic.bytes
+  leb128.put(edit bytes, u64(allowance))
+  Sender { slot: bytes.size, bytes }
+}
+
+pub fn Sender.age_of(self, id: StrokeId) -> Age {
+  require id < @is_on_board.size
+
+  @is_on_board.size - 1 - id
+}
+
+// Returns true if `next` would have arrived by the time that slot `due` starts.
+pub fn Sender.has_room(self, next: Message, due: Slot) -> Bool {
+  message.encode(next).size <= due - @slot
+}
+
+pub fn Sender.send(edit self, next: Message) {
+  proved require next is not :wait(_)  // Its length is for `wait_until` to work out.
+
+  // A refinement only refers to a stroke that has been sent, and hasn't been erased.
+  proved require if next is :refine(age, _, _) {
+    age < @is_on_board.size and @is_on_board[@is_on_board.size - 1 - age]
+  }
+
+  claim @slot == old @slot + message.encode(next).size
+
+  encoded = message.encode(next)
+  @slot += encoded.size
+  @bytes.extend(encoded)
+  match next {
+    :stroke(_, _) => @is_on_board.push(true)
+    :erase(age) => @is_on_board[@is_on_board.size - 1 - age] = false
+    :end | :wait(_) | :refine(_, _, _) => {}
+  }
+}
+
+// Leaves the link idle until slot `due`. The message that says so goes in the first idle slots.
+pub fn Sender.wait_until(edit self, due: Slot) {
+  claim @slot == max(old @slot, due)
+
+  if @slot >= due { return }
+  @bytes.extend(message.encode(:wait(due - @slot)))
+  @slot = due
+}
