@@ -13,6 +13,42 @@ pub type Points = List<Point> where it.size > 0
 pub data Offset { x: Delta, y: Delta }
 pub type Delta = Int where -(1 << 32) < it < 1 << 32
 
+pub const origin = Point { x: 0, y: 0 }
+
+pub fn offset(from: Point, to: Point) -> Offset {
+  claim moved(from, result) == to
+
+  Offset { x: Int(to.x) - from.x, y: Int(to.y) - from.y }
+}
+
+// Returns none if the move leaves the range of a Point.
+pub fn moved(point: Point, move: Offset) -> Point? {
+  Point { x: try i32.of(point.x + move.x), y: try i32.of(point.y + move.y) }
+}
+
+// A point, and its position in its stroke.
+pub data Mark { index: Size, point: Point }
+
+// Guesses where the point at `index` is, by supposing that the pen moved steadily between two
+// others. Both ends of the link make this guess, so a refinement only has to correct it.
+pub fn predict(before: Mark, after: Mark, index: Size) -> Point {
+  require before.index < index < after.index
+
+  done = index - before.index
+  whole = after.index - before.index
+  Point {
+    x: part_way(before.point.x, after.point.x, done, whole),
+    y: part_way(before.point.y, after.point.y, done, whole),
+  }
+}
+
+// A half is rounded up.
+fn part_way(from: i32, to: i32, done: Size, whole: Size) -> i32 {
+  require 0 < done < whole
+
+  i32(from + (2 * (i128(to) - from) * done + whole).floor_div(2 * i128(whole)))
+}
+
 // A length in the board's own units.
 pub type Distance = Decimal(2)
 

@@ -22,3 +22,10 @@ test "bounds touch the outermost points" {
   expect bounds([Point { x: 3, y: -1 }, Point { x: -2, y: 0 }, Point { x: 0, y: 9 }])
     == Bounds { low: Point { x: -2, y: -1 }, high: Point { x: 3, y: 9 } }
 }
+
+test part_way {
+  0, 10, 1, 4                                     => 3
+  0, -10, 1, 4                                    => -2
+  7, 7, 1, 2                                      => 7
+  -2147483648, 2147483647, (1 << 56) - 1, 1 << 56 => 2147483647
+}
