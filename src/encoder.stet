@@ -1,30 +1,116 @@
-// Turns a lesson into a stream, by deciding what the link carries next.
-import ./geometry { Points }
-import ./lesson { Action, Event, Lesson }
+// Turns a lesson into a stream, by deciding what the link carries next. Strokes and erasures go as
+// soon as they can, and refinements only get slots that would otherwise be idle.
+import ./geometry { Mark, Points }
+import ./lesson { Action, Lesson, StrokeId }
 import ./link { Allowance, Slot }
 import ./message { Message, Step }
-import ./outline
+import ./outline { Gap }
+import ./playback
 import ./sender { Sender }
 
-type Encoder { sender: Sender }
+pub data Encoded {
+  stream: List<u8>,
+  rough_by: Int,  // How many slots it takes for every stroke and erasure to arrive.
+  exact_by: Int,  // How many it takes for every refinement to arrive as well.
+}
 
-pub fn encode(lesson: Lesson, allowance: Allowance) -> List<u8> {
+type Encoder {
+  sender: Sender,
+  originals: List<Points> = [],  // The strokes that have been sent, by id.
+
+  // Every gap on the pupil's board. An erased stroke's gaps stay until they reach the front.
+  backlog: Heap<Flaw> = Heap(),
+}
+
+data Flaw { id: StrokeId, gap: Gap }
+
+// The largest error goes first. A tie goes to the earlier stroke, and then to the earlier gap.
+fn is_worse(a: Flaw, b: Flaw) -> Bool {
+  if a.gap.error != b.gap.error { return a.gap.error > b.gap.error }
+  if a.id != b.id { return a.id < b.id }
+  a.gap.from < b.gap.from
+}
+
+pub fn encode(lesson: Lesson, allowance: Allowance) -> Encoded {
+  claim restores(result.stream, lesson)
+
   var encoder = Encoder { sender: Sender(allowance) }
   for event in lesson.events {
     encoder.deliver(event.action, link.first_slot_from(event.time, allowance))
   }
 
+  rough_by = encoder.sender.slot
+  encoder.refine(none)
+  exact_by = encoder.sender.slot
   encoder.sender.send(:end)
-  encoder.sender.bytes
+
+  stream = encoder.sender.bytes
+  if not restores(stream, lesson) { panic("the stream doesn't decode to the lesson") }
+  Encoded { stream, rough_by, exact_by }
+}
+
+// Returns true if a pupil who gets all of `stream` has just the lesson's surviving strokes, each
+// with exactly its original points.
+fn restores(stream: [u8], lesson: Lesson) -> Bool {
+  pupil = playback.play(stream, none) catch _ { return false }
+  originals = lesson.strokes()
+  if pupil.is_cut_short or pupil.board.strokes.size != originals.size { return false }
+
+  for id, stroke in pupil.board.strokes {
+    if stroke.is_erased == lesson.is_on_board[id] { return false }
+    if not stroke.is_erased and stroke.points() != originals[id] { return false }
+  }
+
+  true
 }
 
 // Sends a stroke's rough shape or an erasure, which the teacher made just before slot `due`.
 fn Encoder.deliver(edit self, action: Action, due: Slot) {
-  @sender.wait_until(due)
+  @fill_until(due)
   match action {
-    :draw(points) => @sender.send(rough_shape(points, outline.main_points(points)))
+    :draw(points) => {
+      id = @originals.size
+      main_points = outline.main_points(points)
+      @sender.send(rough_shape(points, main_points))
+      @originals.push(points)
+      @add_gaps(id, main_points)
+    }
     :erase(id) => @sender.send(:erase(@sender.age_of(id)))
   }
+}
+
+// Spends the slots before `due` on refinements, and waits out any that are left over.
+fn Encoder.fill_until(edit self, due: Slot) {
+  // The link is free exactly when it would have been with no refinements at all.
+  claim @sender.slot == max(old @sender.slot, due)
+
+  @refine(due)
+  @sender.wait_until(due)
+}
+
+// Sends refinements, worst first, until there are none or the next would run into slot `due`.
+fn Encoder.refine(edit self, due: Slot?) {
+  claim old @sender.slot <= @sender.slot
+  claim if due is some(slot) { @sender.slot <= max(old @sender.slot, slot) }
+
+  while @backlog.peek() is some(worst) {
+    Flaw { id, gap } = copy worst
+    if not @sender.is_on_board[id] {
+      @backlog.pop(is_worse)
+      continue
+    }
+
+    next: Message = :refine(@sender.age_of(id), gap.furthest, correction(@originals[id], gap))
+    if due is some(slot) and not @sender.has_room(next, slot) { return }
+
+    @sender.send(next)
+    @backlog.pop(is_worse)
+    @add_gaps(id, [gap.from, gap.furthest, gap.to])
+  }
+}
+
+fn Encoder.add_gaps(edit self, id: StrokeId, sent: [Size]) {
+  for gap in outline.gaps(@originals[id], sent) { @backlog.push(Flaw { id, gap }, is_worse) }
 }
 
 fn rough_shape(points: Points, main_points: [Size]) -> Message {
@@ -35,4 +121,11 @@ fn rough_shape(points: Points, main_points: [Size]) -> Message {
   }
 
   :stroke(geometry.offset(geometry.origin, points[0]), steps)
+}
+
+// Returns the move from where the pupil would guess that a gap's furthest point is to where it is.
+fn correction(points: Points, gap: Gap) -> geometry.Offset {
+  before = Mark { index: gap.from, point: points[gap.from] }
+  after = Mark { index: gap.to, point: points[gap.to] }
+  geometry.offset(geometry.predict(before, after, gap.furthest), points[gap.furthest])
 }

@@ -21,6 +21,11 @@ pub type Lesson {
   pub readonly is_on_board: List<Bool> = [],  // For each stroke, after the last event.
 }
 
+// Returns every stroke, by id, even those that are erased.
+pub fn Lesson.strokes(self) -> List<Points> {
+  @events.filter_map(event => if event.action is :draw(points) { points } else { none })
+}
+
 pub table Mistake | message: Str {
   not_utf8        | "the line isn't UTF-8"
   bad_time        | "expected a time from 0 to 1000000000 seconds, with at most 3 decimal places"
