@@ -31,7 +31,10 @@ pub type Age = Size
 // The move from one main point to the next, past some points that are left for later.
 pub data Step { skipped: Size, offset: Offset }
 
-pub type ReadError = cut_short | number_too_large
+pub table ReadError | message: Str {
+  cut_short         | "the stream is cut short"
+  number_too_large  | "a number in the stream is too large"
+}
 
 pub fn encode(message: Message) -> List<u8> {
   var out = List<u8>()
