@@ -4,6 +4,7 @@ import random
 import ./encoder
 import ./lesson
 import ./receiver { Receiver }
+import ./view
 
 data Spot { x: Int, y: Int }
 type Spots = List<Spot>
@@ -61,6 +62,15 @@ fn Timed.line(self) -> Text {
 
 data Ink { spots: List<Spot>, has_arrived: List<Bool>, is_erased: Bool = false }
 
+fn Ink.arrived_spots(self) -> List<Spot> {
+  var arrived = List<Spot>()
+  for index, spot in @spots {
+    if @has_arrived[index] { arrived.push(spot) }
+  }
+
+  arrived
+}
+
 fn squared(a: Spot, b: Spot) -> Int { (a.x - b.x).pow(2) + (a.y - b.y).pow(2) }
 
 // Returns how far a missing point is from the line that stands in for it, in hundredths, rounded
@@ -100,8 +110,8 @@ const longest_refinement = 6
 
 test "every message keeps the rules" (script: Script, rate: Rate) {
   deeds = deeds_of(script)
-  text = deeds.map(deed => deed.line()).join("\n")
-  stream = encoder.encode(lesson.parse(text), rate).stream
+  recorded = lesson.parse(deeds.map(deed => deed.line()).join("\n"))
+  stream = encoder.encode(recorded, rate).stream
 
   var receiver = Receiver(stream), inks = List<Ink>(), delivered = 0
   var free_without_refinements = 4, busy_slots: List<Int> = [0, 1, 2, 3]
@@ -140,6 +150,17 @@ test "every message keeps the rules" (script: Script, rate: Rate) {
         expect worst_error(inks) is none or slots < longest_refinement
       }
       :end => break
+    }
+
+    // Checking every message would be slow, so the decoder is checked at about one in five.
+    if receiver.slot % 5 == 0 {
+      seconds = lesson.Thousandths.units((receiver.slot * 1000).ceil_div(rate))
+      shown = view.at(stream, lesson.Seconds.of(seconds), recorded).strokes
+      expect shown.map(stroke => stroke.points.map(point => Spot { x: point.x, y: point.y }))
+        == inks.filter(ink => not ink.is_erased).map(ink => ink.arrived_spots())
+      for stroke in shown {
+        expect stroke.error.units == (worst_error([inks[stroke.id]]) else 0)
+      }
     }
   }
 

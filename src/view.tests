@@ -1,0 +1,64 @@
+import ./encoder
+
+// At 1 byte a second, the strokes have arrived by 10 s and 16 s. The first is erased by 21 s, when
+// it has had one refinement.
+const text = """
+  0 stroke 0,0 100,2 200,0 300,9 400,0
+  0 stroke 0,0 200,8 400,0
+  20 erase 1
+  """
+
+fn sample_stream() -> List<u8> { encoder.encode(lesson.parse(text), 1).stream }
+
+fn errors(moment: Seconds?, known: Lesson?) -> List<Text> {
+  at(sample_stream(), moment, known).strokes.map(stroke => {
+    "{stroke.id}: {stroke.error}{if stroke.is_lower_bound { " or more" } else { "" }}"
+  })
+}
+
+test "with the lesson, each error is the true one" {
+  known = lesson.parse(text)
+  expect errors(9.999, known).is_empty()
+  expect errors(16, known) == ["0: 9.00", "1: 8.00"]
+  expect errors(20, known) == ["0: 6.00", "1: 8.00"]
+  expect errors(21, known) == ["1: 8.00"]
+  expect errors(none, known) == ["1: 0.00"]
+}
+
+test "without it, a stroke that the stream never finishes only has a lower bound" {
+  expect errors(16, none) == ["0: 9.00 or more", "1: 8.00"]
+  expect errors(20, none) == ["0: 0.00 or more", "1: 8.00"]
+}
+
+fn lag_at(moment: Seconds?) -> Lag? { at(sample_stream(), moment, lesson.parse(text)).lag }
+
+test lag_at {
+  0      => Lag { strokes: 2, erasures: 0 }
+  10     => Lag { strokes: 1, erasures: 0 }
+  19.999 => Lag { strokes: 0, erasures: 0 }
+  20     => Lag { strokes: 0, erasures: 1 }
+  21     => Lag { strokes: 0, erasures: 0 }
+}
+
+test "a stream that's cut short is measured against all of its lesson" {
+  view = at(sample_stream()[..12], none, lesson.parse(text))
+  expect view.is_cut_short and view.lag == Lag { strokes: 1, erasures: 1 }
+  expect view.strokes.map(stroke => stroke.error) == [9]
+}
+
+test "the frame is the same at every moment" {
+  expect at(sample_stream(), each(0, 16, 99), none).frame
+    == Bounds { low: Point { x: 0, y: 0 }, high: Point { x: 400, y: 9 } }
+}
+
+test "another lesson is refused" {
+  other = each(
+    "",
+    text + "\n30 stroke 1,1",
+    text.replace("200,8", "200,7"),
+    text.replace("200,8 ", ""),
+    text.replace("erase 1", "erase 2"),
+    text.replace("0 stroke", "19 stroke"),
+  )
+  expect at(sample_stream(), 16, lesson.parse(other)) fails WrongLesson {}
+}
