@@ -13,7 +13,12 @@ pub type Stroke {
 // Erased strokes are kept, so that a stroke's id is its position.
 pub type Board { pub readonly strokes: List<Stroke> = [] }
 
-pub type BoardError = unsent_stroke | erased_stroke | bad_index | off_the_board
+pub table BoardError | message: Str {
+  unsent_stroke      | "the stream refers to a stroke that it hasn't sent"
+  erased_stroke      | "the stream refers to a stroke that it has erased"
+  bad_index          | "the stream adds a point where its stroke has no gap"
+  off_the_board      | "the stream has a point that's out of range"
+}
 
 // Returns the points that have arrived, in the order that the pen visited them.
 pub fn Stroke.marks(self) -> List<Mark> {

@@ -2,20 +2,32 @@
 import cli
 import io
 import system
+import ./board { BoardError }
 import ./encoder { Encoded }
-import ./lesson { Lesson }
+import ./lesson { Lesson, Seconds }
 import ./link { Allowance }
+import ./listing
+import ./message { ReadError }
+import ./receiver { StreamError }
+import ./view { View, WrongLesson }
 
 // Sends a teacher's pen strokes over a very slow link: rough shapes first, and then refinements.
 type Command =
   | encode(lesson: cli.FileOrDash, EncodeOptions)  // turn a lesson into a stream
+  | list(stream: cli.FileOrDash, ListOptions)      // list the strokes that a pupil sees
 
 data EncodeOptions {
   allowance: Allowance,  // the bytes that the link carries each second
   out: cli.File,         // where to write the stream
 }
 
+data ListOptions {
+  at: Seconds?,       // the moment to show, if not the end
+  lesson: cli.File?,  // the original, to measure the error against
+}
+
 Command is cli.Cli
+ListOptions is cli.Cli { at as "--at SECONDS", lesson as "--lesson LESSON" }
 
 EncodeOptions is cli.Cli {
   allowance as "-a --allowance BYTES", out as "-o --out STREAM"
@@ -39,6 +51,10 @@ fn main() -> u8 {
 fn run(command: Command) {
   match command {
     :encode(lesson, options) => encode(lesson.path(), options.allowance, options.out.path())
+    :list(stream, options) => {
+      seen = read_view(stream.path(), options.at, options.lesson?.path())
+      print_view(seen, listing.list(seen))
+    }
   }
 }
 
@@ -69,6 +85,32 @@ fn summary(lesson: Lesson, encoded: Encoded, allowance: Allowance) -> Text {
   rough_by = link.time_after(encoded.rough_by, allowance)
   exact_by = link.time_after(encoded.exact_by, allowance)
   "{strokes} in {encoded.stream.size} bytes: all there by {rough_by} s, and exact by {exact_by} s"
+}
+
+fn read_view(stream_path: Path?, moment: Seconds?, lesson_path: Path?) -> View {
+  stream = read_input(stream_path)
+  original: Lesson? = if lesson_path is some(path) { read_lesson(path) } else { none }
+  view.at(stream, moment, original) catch e {
+    message = match e {
+      ReadError(error) => error.message
+      StreamError(error) => error.message
+      BoardError(error) => error.message
+      WrongLesson(_) => "the stream wasn't made from that lesson"
+    }
+
+    fail Failure { exit_code: invalid_input, message }
+  }
+}
+
+// A stream that's cut short is still shown, as it would be to a pupil whose link had dropped.
+fn print_view(seen: View, output: Str) {
+  io.with_stdout(add => add(output)) catch e {
+    fail Failure { exit_code: cant_write, message: "the output is incomplete: {e}" }
+  }
+
+  if seen.is_cut_short {
+    fail Failure { exit_code: invalid_input, message: ReadError.cut_short.message }
+  }
 }
 
 fn read_lesson(path: Path?) -> Lesson {

@@ -49,3 +49,53 @@ test "encode says what's wrong, and writes nothing" with scenarios {
 test "whatever fails, the stream is saved whole or not at all" with scenarios {
   with_tool(() => check_all_or_nothing("encode lesson -a 10 -o out"))
 }
+
+fn printed(lines: [Str]) -> CommandResult { CommandResult { stdout: lines.join("\n") + "\n" } }
+
+fn with_stream(scene: fn()) {
+  with_tool(() => {
+    expect run_command("encode lesson -a 10 -o stream").exit_code == 0
+    scene()
+  })
+}
+
+test "list shows the board at any moment" with scenarios {
+  with_stream(() => {
+    expect run_command("list stream --at 0")
+      == printed(["At 0.000 s, after 0 bytes: 0 strokes, 0/0 points, error 0.00"])
+    expect run_command("list stream --at 2.1 --lesson lesson") == printed([
+      "At 2.100 s, after 18 bytes: 2 strokes, 4/8 points, error 9.00",
+      "Still to arrive: 1 stroke and 0 erasures",
+      "stroke 1 (2/5 points, error 9.00): 0,0 400,0",
+      "stroke 2 (2/3 points, error 8.00): 0,50 400,50",
+    ])
+    expect run_command("list stream") == printed([
+      "At the end, after 40 bytes: 2 strokes, 6/6 points, error 0.00",
+      "stroke 1 (5/5 points, error 0.00): 0,0 100,2 200,0 300,9 400,0",
+      "stroke 3 (1/1 points, error 0.00): 7,100",
+    ])
+  })
+}
+
+test "list shows what there is of a stream that's cut short, and says so" with scenarios {
+  with_stream(() => {
+    stream = read_file_bytes("stream") else panic("encode wrote it")
+    shown = printed([
+      "At the end, after 10 bytes: 1 stroke, 2/5 points, error at least 0.00",
+      "stroke 1 (2/5 points, error at least 0.00): 0,0 400,0",
+    ])
+    expect run_command("list -", input: stream[..12])
+      == CommandResult { ..failure(1, "the stream is cut short"), stdout: shown.stdout }
+  })
+}
+
+test "list says what's wrong" with scenarios {
+  with_stream(() => {
+    expect run_command("list lesson") == failure(1, "that isn't a whiteboard stream")
+    expect run_command("list -", input: concat(["WB1", [10, 3, 1, 36, 0]]))
+      == failure(1, "the stream refers to a stroke that it hasn't sent")
+    expect run_command("list - --lesson lesson", input: concat(["WB1", [10, 0]]))
+      == failure(1, "the stream wasn't made from that lesson")
+    expect run_command("list stream --at -1").exit_code == 2
+  })
+}

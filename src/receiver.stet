@@ -9,7 +9,13 @@ pub type Receiver {
   pub readonly slot: Int,  // How many slots had ended when the last message was complete.
 }
 
-pub type StreamError = not_a_stream | bad_allowance | over_allowance | too_long | bytes_after_end
+pub table StreamError | message: Str {
+  not_a_stream        | "that isn't a whiteboard stream"
+  bad_allowance       | "the stream's allowance is out of range"
+  over_allowance      | "the stream goes over its allowance"
+  too_long            | "the stream lasts too long"
+  bytes_after_end     | "the stream has bytes after its end"
+}
 
 pub fn Receiver.new(stream: [u8]) -> Receiver {
   var input = cursor.new(stream)
