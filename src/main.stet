@@ -3,6 +3,7 @@ import cli
 import io
 import system
 import ./board { BoardError }
+import ./braille { Columns }
 import ./encoder { Encoded }
 import ./lesson { Lesson, Seconds }
 import ./link { Allowance }
@@ -15,6 +16,7 @@ import ./view { View, WrongLesson }
 type Command =
   | encode(lesson: cli.FileOrDash, EncodeOptions)  // turn a lesson into a stream
   | list(stream: cli.FileOrDash, ListOptions)      // list the strokes that a pupil sees
+  | draw(stream: cli.FileOrDash, DrawOptions)      // draw the board that a pupil sees
 
 data EncodeOptions {
   allowance: Allowance,  // the bytes that the link carries each second
@@ -26,8 +28,15 @@ data ListOptions {
   lesson: cli.File?,  // the original, to measure the error against
 }
 
+data DrawOptions {
+  at: Seconds?,         // the moment to show, if not the end
+  lesson: cli.File?,    // the original, to measure the error against
+  width: Columns = 80,  // the picture's width in characters
+}
+
 Command is cli.Cli
 ListOptions is cli.Cli { at as "--at SECONDS", lesson as "--lesson LESSON" }
+DrawOptions is cli.Cli { at as "--at SECONDS", lesson as "--lesson LESSON" }
 
 EncodeOptions is cli.Cli {
   allowance as "-a --allowance BYTES", out as "-o --out STREAM"
@@ -54,6 +63,10 @@ fn run(command: Command) {
     :list(stream, options) => {
       seen = read_view(stream.path(), options.at, options.lesson?.path())
       print_view(seen, listing.list(seen))
+    }
+    :draw(stream, options) => {
+      seen = read_view(stream.path(), options.at, options.lesson?.path())
+      print_view(seen, braille.draw(seen, options.width))
     }
   }
 }

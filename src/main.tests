@@ -99,3 +99,14 @@ test "list says what's wrong" with scenarios {
     expect run_command("list stream --at -1").exit_code == 2
   })
 }
+
+test "draw shows a picture above the same caption" with scenarios {
+  with_stream(() => {
+    expect run_command("draw stream --at 2.1 --lesson lesson --width 10") == printed([
+      "⠭⠭⠭⠭⠭⠭⠭⠭⠭⠭",
+      "",
+      "At 2.100 s, after 18 bytes: 2 strokes, 4/8 points, error 9.00",
+      "Still to arrive: 1 stroke and 0 erasures",
+    ])
+  })
+}
