@@ -1,5 +1,5 @@
 // Draws a view in a terminal. Each Braille character holds 2 by 4 dots, which are about square.
-import ./geometry { Bounds, Point }
+import ./geometry { Bounds, Fit, Point }
 import ./listing
 import ./view { View }
 
@@ -18,18 +18,13 @@ pub fn draw(view: View, columns: Columns) -> Text {
 }
 
 fn picture_lines(view: View, frame: Bounds, columns: Columns) -> List<Text> {
-  extent = geometry.offset(frame.low, frame.high)
-  scale = min(
-    F64(2 * columns - 1) / F64(max(extent.x, 1)),
-    F64(4 * (columns / 3) - 1) / F64(max(extent.y, 1)),
-  )
-
-  rows = to_dot(frame.high, frame, scale).1 / 4 + 1
+  fit = Fit(frame, 2 * columns - 1, 4 * (columns / 3) - 1)
+  rows = to_dot(frame.high, fit).1 / 4 + 1
   var canvas = Canvas { columns, cells: List.filled(rows * columns, u8(0)) }
   for stroke in view.strokes {
-    var pen = to_dot(stroke.points[0], frame, scale)
+    var pen = to_dot(stroke.points[0], fit)
     for point in stroke.points {
-      next = to_dot(point, frame, scale)
+      next = to_dot(point, fit)
       canvas.line(pen, next)
       pen = next
     }
@@ -38,9 +33,9 @@ fn picture_lines(view: View, frame: Bounds, columns: Columns) -> List<Text> {
   canvas.cells.chunks(columns).map(row_text)
 }
 
-fn to_dot(point: Point, frame: Bounds, scale: F64) -> (Int, Int) {
-  offset = geometry.offset(frame.low, point)
-  (nearest(F64(offset.x) * scale), nearest(F64(offset.y) * scale))
+fn to_dot(point: Point, fit: Fit) -> (Int, Int) {
+  (x, y) = fit.place(point)
+  (nearest(x), nearest(y))
 }
 
 fn nearest(dots: F64) -> Int { dots.round().to_int() else panic("a dot is on the canvas") }

@@ -90,3 +90,16 @@ pub fn bounds(points: [Point]) -> Bounds? {
 
   Bounds { low, high }
 }
+
+// Scales the board evenly to fit a picture, whose top left corner is 0, 0.
+pub type Fit { corner: Point, scale: F64 }
+
+pub fn Fit.new(frame: Bounds, width: Int, height: Int) -> Fit {
+  (x, y) = vector(frame.low, frame.high)
+  Fit { corner: frame.low, scale: min(F64(width) / max(x, 1), F64(height) / max(y, 1)) }
+}
+
+pub fn Fit.place(self, point: Point) -> (F64, F64) {
+  (x, y) = vector(@corner, point)
+  (x * @scale, y * @scale)
+}

@@ -10,20 +10,22 @@ import ./link { Allowance }
 import ./listing
 import ./message { ReadError }
 import ./receiver { StreamError }
+import ./svg
 import ./view { View, WrongLesson }
 
 // Sends a teacher's pen strokes over a very slow link: rough shapes first, and then refinements.
 type Command =
   | encode(lesson: cli.FileOrDash, EncodeOptions)  // turn a lesson into a stream
-  | list(stream: cli.FileOrDash, ListOptions)      // list the strokes that a pupil sees
+  | list(stream: cli.FileOrDash, ViewOptions)      // list the strokes that a pupil sees
   | draw(stream: cli.FileOrDash, DrawOptions)      // draw the board that a pupil sees
+  | svg(stream: cli.FileOrDash, ViewOptions)       // print that board as an SVG picture
 
 data EncodeOptions {
   allowance: Allowance,  // the bytes that the link carries each second
   out: cli.File,         // where to write the stream
 }
 
-data ListOptions {
+data ViewOptions {
   at: Seconds?,       // the moment to show, if not the end
   lesson: cli.File?,  // the original, to measure the error against
 }
@@ -35,7 +37,7 @@ data DrawOptions {
 }
 
 Command is cli.Cli
-ListOptions is cli.Cli { at as "--at SECONDS", lesson as "--lesson LESSON" }
+ViewOptions is cli.Cli { at as "--at SECONDS", lesson as "--lesson LESSON" }
 DrawOptions is cli.Cli { at as "--at SECONDS", lesson as "--lesson LESSON" }
 
 EncodeOptions is cli.Cli {
@@ -67,6 +69,10 @@ fn run(command: Command) {
     :draw(stream, options) => {
       seen = read_view(stream.path(), options.at, options.lesson?.path())
       print_view(seen, braille.draw(seen, options.width))
+    }
+    :svg(stream, options) => {
+      seen = read_view(stream.path(), options.at, options.lesson?.path())
+      print_view(seen, svg.draw(seen))
     }
   }
 }

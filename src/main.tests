@@ -110,3 +110,16 @@ test "draw shows a picture above the same caption" with scenarios {
     ])
   })
 }
+
+test "svg has a path for each visible stroke, and the caption" with scenarios {
+  with_stream(() => {
+    picture = run_command("svg stream").stdout
+    expect picture.starts_with("<svg ") and picture.ends_with("</svg>\n")
+    expect picture.lines().filter(line => line.starts_with("<path")) == [
+      "<path d='M0.0,0.0 L0.0,0.0 225.0,4.5 450.0,0.0 675.0,20.3 900.0,0.0'/>",
+      "<path d='M15.8,225.0 L15.8,225.0'/>",
+    ]
+    expect picture.contains(">At the end, after 40 bytes: 2 strokes, 6/6 points, error 0.00<")
+    expect run_command("svg -", input: concat(["WB1", [10, 0]])).stdout.contains("0 strokes")
+  })
+}
