@@ -1,4 +1,6 @@
 // The pupil's board, which is built from the messages that have arrived and from nothing else.
+must only panic explicitly
+
 import sorted { SortedMap }
 import ./geometry { Mark, Offset, Point }
 import ./lesson { StrokeId }
@@ -7,7 +9,7 @@ import ./message { Age, Message, Step }
 pub type Stroke {
   pub readonly full_size: Size,  // How many points the teacher's stroke has.
   pub readonly is_erased: Bool = false,
-  arrived: SortedMap<Int, Point>,  // By their indexes in the teacher's stroke.
+  arrived: SortedMap<Size, Point>,  // By their indexes in the teacher's stroke.
 }
 
 // Erased strokes are kept, so that a stroke's id is its position.
@@ -67,7 +69,7 @@ fn Board.visible_id(self, age: Age) -> StrokeId {
 }
 
 fn rough_stroke(start: Offset, steps: [Step]) -> Stroke {
-  var arrived = SortedMap.new<Int, Point>(), size: Size = 1
+  var arrived = SortedMap.new<Size, Point>(), size: Size = 1
   var pen = geometry.moved(geometry.origin, start) else fail BoardError.off_the_board
   _ = arrived.put(0, pen)
   for step in steps {
@@ -84,6 +86,7 @@ fn Stroke.refine(edit self, index: Size, correction: Offset) {
   before = @arrived.iter().at_most(index).descending().next() else panic("index 0 has arrived")
   after = @arrived.iter().greater_than(index).next() else fail BoardError.bad_index
   if before.key == index { fail BoardError.bad_index }
+  if not (before.key < index < after.key) { panic("the map keeps its keys in order") }
 
   guess = geometry.predict(
     Mark { index: before.key, point: before.value },

@@ -66,6 +66,12 @@ fn restores(stream: [u8], lesson: Lesson) -> Bool {
 
 // Sends a stroke's rough shape or an erasure, which the teacher made just before slot `due`.
 fn Encoder.deliver(edit self, action: Action, due: Slot) {
+  // Whatever is waiting to be refined, the message goes as soon as it's due and the link is free.
+  claim @sender.slot - max(old @sender.slot, due) == match action {
+    :draw(points) => message.encode(rough_shape(points, outline.main_points(points))).size
+    :erase(id) => message.encode(:erase(@sender.age_of(id))).size
+  }
+
   @fill_until(due)
   match action {
     :draw(points) => {

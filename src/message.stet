@@ -11,6 +11,8 @@
 //
 // An offset with both parts from -4 to 3 is the one byte `8 * (x + 4) + (y + 4)`. Any other is
 // `64 + zigzag(x)` and then `zigzag(y)`.
+must only panic explicitly
+
 import cursor { Cursor }
 import leb128
 import ./geometry { Delta, Offset }

@@ -1,4 +1,6 @@
 // Plays a stream up to a moment, to find what a pupil has by then.
+must only panic explicitly
+
 import ./board { Board }
 import ./lesson { Seconds }
 import ./link { Allowance }

@@ -1,4 +1,6 @@
 // The pupil's end of the link, which works out when each message of a stream arrives.
+must only panic explicitly
+
 import cursor { Cursor }
 import ./link { Allowance }
 import ./message { Message }

@@ -38,7 +38,15 @@ pub fn Sender.send(edit self, next: Message) {
     age < @is_on_board.size and @is_on_board[@is_on_board.size - 1 - age]
   }
 
+  claim @bytes == old @bytes + message.encode(next)
   claim @slot == old @slot + message.encode(next).size
+
+  // The record of what's on the board, which that rule relies on, follows the messages exactly.
+  claim @is_on_board.size == old @is_on_board.size + if next is :stroke(_, _) { 1 } else { 0 }
+  claim every id, was_on_board in old @is_on_board {
+    @is_on_board[id]
+      == (was_on_board and not (next is :erase(age) and id + age + 1 == @is_on_board.size))
+  }
 
   encoded = message.encode(next)
   @slot += encoded.size
@@ -53,6 +61,7 @@ pub fn Sender.send(edit self, next: Message) {
 // Leaves the link idle until slot `due`. The message that says so goes in the first idle slots.
 pub fn Sender.wait_until(edit self, due: Slot) {
   claim @slot == max(old @slot, due)
+  claim @is_on_board == old @is_on_board
 
   if @slot >= due { return }
   @bytes.extend(message.encode(:wait(due - @slot)))
