@@ -127,9 +127,7 @@ spec fn step_bytes(step: Step) -> List<u8> {
 fn put_steps(edit out: List<u8>, steps: [Step]) {
   claim out == old out + steps.flat_map(step_bytes)
 
-  for i, step in steps {
-    invariant out == old out + steps[..i].flat_map(step_bytes)
-
+  for step in steps {
     leb128.put(edit out, u64(step.skipped))
     put_offset(edit out, step.offset)
   }
