@@ -89,6 +89,7 @@ fn lesson_marks(lesson: Lesson, whole: Playback) -> List<List<Mark>> {
   }
 
   for id, stroke in sent {
+    if stroke.is_erased and lesson.is_on_board[id] { fail WrongLesson {} }
     if stroke.full_size != originals[id].size { fail WrongLesson {} }
     if stroke.marks().any(mark => mark.point != originals[id][mark.index]) { fail WrongLesson {} }
   }

@@ -62,3 +62,8 @@ test "another lesson is refused" {
   )
   expect at(sample_stream(), 16, lesson.parse(other)) fails WrongLesson {}
 }
+
+test "even a stream that's cut short can't have an erasure that its lesson lacks" {
+  other = lesson.parse(text.replace("20 erase 1", ""))
+  expect at(sample_stream()[..21], none, other) fails WrongLesson {}
+}
