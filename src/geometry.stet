@@ -54,28 +54,56 @@ pub type Distance = Decimal(2)
 
 // Returns how far `point` is from the nearest part of the line that joins `start` to `end`. It
 // rounds up, so that a small error isn't reported as none.
-pub fn distance_to_segment(point: Point, start: Point, end: Point) -> Distance {
+pub inline fn distance_to_segment(point: Point, start: Point, end: Point) -> Distance {
+  estimate = estimate_hundredths(point, start, end)
+  least = (estimate - estimate_margin).ceil()
+  hundredths = least.to_int() else panic("32-bit points are under 2^33 apart")
+  if estimate + estimate_margin <= least or is_within(hundredths, point, start, end) {
+    return Distance.units(hundredths)
+  }
+
+  Distance.units(hundredths + 1)
+}
+
+pub fn distance(a: Point, b: Point) -> Distance { distance_to_segment(a, b, b) }
+
+// Floats are much faster than wide integers. The estimate is under 2^40, and is off by a few of its
+// 53 bits' last places, so it only leaves a doubt when it's this close to a whole number.
+const estimate_margin = 0.002
+
+inline fn estimate_hundredths(point: Point, start: Point, end: Point) -> F64 {
   (x, y) = vector(start, point)
   (along_x, along_y) = vector(start, end)
   length_squared = along_x * along_x + along_y * along_y
   progress = x * along_x + y * along_y
-  if progress <= 0 { return distance(point, start) }
-  if progress >= length_squared { return distance(point, end) }
+  if progress <= 0 { return 100 * length(x, y) }
+  if progress >= length_squared { return 100 * length(x - along_x, y - along_y) }
 
-  round_up(100 * (x * along_y - y * along_x).abs() / length_squared.sqrt())
+  100 * (x * along_y - y * along_x).abs() / length_squared.sqrt()
 }
 
-pub fn distance(a: Point, b: Point) -> Distance {
-  (x, y) = vector(a, b)
-  round_up(100 * (x * x + y * y).sqrt())
-}
+fn length(x: F64, y: F64) -> F64 { (x * x + y * y).sqrt() }
 
 fn vector(from: Point, to: Point) -> (F64, F64) {
   (F64(to.x) - F64(from.x), F64(to.y) - F64(from.y))
 }
 
-fn round_up(hundredths: F64) -> Distance {
-  Distance.units(hundredths.ceil().to_int() else panic("32-bit points are under 2^33 apart"))
+// Decides exactly whether `point` is within some hundredths of that line.
+fn is_within(hundredths: Int, point: Point, start: Point, end: Point) -> Bool {
+  limit = i128(hundredths) * hundredths
+  (away, along) = (offset(start, point), offset(start, end))
+  length_squared = squared_distance(start, end)
+  progress = i128(away.x) * along.x + i128(away.y) * along.y
+  if progress <= 0 { return 10_000 * squared_distance(point, start) <= limit }
+  if progress >= length_squared { return 10_000 * squared_distance(point, end) <= limit }
+
+  cross = 100 * (i128(away.x) * along.y - i128(away.y) * along.x)
+  cross == 0 or cross.mul_div(cross, length_squared, :up) is some(square) and square <= limit
+}
+
+fn squared_distance(a: Point, b: Point) -> i128 {
+  Offset { x, y } = offset(a, b)
+  i128(x) * x + i128(y) * y
 }
 
 // The smallest upright rectangle around some points.
