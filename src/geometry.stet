@@ -65,8 +65,6 @@ pub inline fn distance_to_segment(point: Point, start: Point, end: Point) -> Dis
   Distance.units(hundredths + 1)
 }
 
-pub fn distance(a: Point, b: Point) -> Distance { distance_to_segment(a, b, b) }
-
 // Floats are much faster than wide integers. The estimate is under 2^40, and is off by a few of its
 // 53 bits' last places, so it only leaves a doubt when it's this close to a whole number.
 const estimate_margin = 0.002
@@ -101,7 +99,7 @@ fn is_within(hundredths: Int, point: Point, start: Point, end: Point) -> Bool {
   cross == 0 or cross.mul_div(cross, length_squared, :up) is some(square) and square <= limit
 }
 
-fn squared_distance(a: Point, b: Point) -> i128 {
+pub fn squared_distance(a: Point, b: Point) -> i128 {
   Offset { x, y } = offset(a, b)
   i128(x) * x + i128(y) * y
 }

@@ -1,6 +1,6 @@
 // Decides which points of a stroke matter most, as the Douglas-Peucker method does: a straight line
 // stands in for each run of unsent points, and the next point is the one furthest from its line.
-import ./geometry { Distance, Point, Points }
+import ./geometry { Bounds, Distance, Point, Points }
 
 // A rough shape is within a twelfth of its stroke's diagonal, unless that takes more than 16
 // points. Without that limit, one long scribble would hold up the strokes behind it.
@@ -53,16 +53,20 @@ pub fn main_points(points: Points) -> List<Size> {
   if points.size == 1 { return [0] }
 
   box = geometry.bounds(points) else panic("a stroke has a point")
-  tolerance = max(geometry.distance(box.low, box.high).div(tolerance_divisor, :down), min_tolerance)
-
   var chosen: List<Size> = [0, points.size - 1]
   while chosen.size < max_main_points {
     remaining = gaps(points, chosen)
     worst = remaining.max_by(gap => gap.error) else break
-    if worst.error <= tolerance { break }
+    if is_tolerable(worst.error, box) { break }
     chosen.push(worst.furthest)
     chosen.sort()
   }
 
   chosen
+}
+
+// This compares squares, since the diagonal itself would have to be rounded.
+fn is_tolerable(error: Distance, box: Bounds) -> Bool {
+  scaled = i128(error.units) * tolerance_divisor
+  error <= min_tolerance or scaled * scaled <= 10_000 * geometry.squared_distance(box.low, box.high)
 }
