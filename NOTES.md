@@ -23,13 +23,14 @@
 - A rough shape has a stroke's two ends, and enough of its furthest points to come within a twelfth
   of the diagonal of the box around it, or within one unit if that's more. It has at most 16 points.
 - An erasure has the same priority as a stroke, and removes a whole stroke.
-- A refinement adds one point. Ties go to the earlier stroke, and then to the earlier gap in it.
+- A refinement adds one point. Ties go to the earlier stroke, and then to the earlier gap in it,
+  and then to the point nearest the gap's middle.
 - If the worst point's refinement doesn't fit before the next event, those few slots stay idle.
 - Points with no error, such as repeats and points on a straight line, are still sent, after the rest.
 - Errors are rounded up to a hundredth. A refinement can raise the error for a while, since it moves
   the line that other missing points are measured from.
 - A message shows once its last byte has arrived. The bytes that a caption counts are those of the
-  header and whole messages.
+  header and whole messages, and a message that marks idle time counts once that time is over.
 - A stream that's cut short after its header is shown as far as it goes, and then reported with exit
   code 1. One that breaks the format anywhere shows nothing, whatever the moment.
 - `--lesson` is refused if its strokes or erasures differ from the stream's, or if the pupil would

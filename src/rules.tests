@@ -1,45 +1,33 @@
 // Watches the streams of generated lessons, and holds each message to the spec's rules. The model
 // works in whole numbers, and shares none of the encoder's geometry, clock or choices.
+import cursor
 import random
 import ./encoder
-import ./lesson
-import ./receiver { Receiver }
-import ./view
+import ./geometry { Offset, Point, Points }
+import ./lesson { Lesson }
+import ./link { Allowance }
+import ./message { Message }
+import ./model { Stride, Walk }
+import ./view { Lag, VisibleStroke }
 
-data Spot { x: Int, y: Int }
-type Spots = List<Spot>
+// ## Lessons
+
 type Milliseconds = Int where 0 <= it <= 4000
-type Rate = Int where 1 <= it <= 100
-
-// A stroke is a random walk, since a generated list of points is too short to need refining. A
-// short stride gives many ties and repeated points.
-data Walk { seed: u16, size: u8, stride: u8 }
-
-fn Walk.spots(self) -> Spots {
-  var rng = random.new(@seed), spots: Spots = [Spot { x: 0, y: 0 }]
-  stride = Int(@stride) % 8 + 1
-  for i in 0..Int(@size) % 40 {
-    x = spots[i].x + rng.below(2 * stride + 1) - stride
-    spots.push(Spot { x, y: spots[i].y + rng.below(2 * stride + 1) - stride })
-  }
-
-  spots
-}
 
 // An erasure picks among the strokes on the board, and is left out if there are none.
 type Move = draw(Walk) | erase(pick: u8)
 type Script = List<(Milliseconds, Move)> where it.size <= 12
 
-type Deed = draw(Spots) | erase(id: Int)
+type Deed = draw(Points) | erase(id: Int)
 data Timed { ms: Int, deed: Deed }
 
-fn deeds_of(script: Script) -> List<Timed> {
+fn deeds_of(script: [(Milliseconds, Move)]) -> List<Timed> {
   var deeds = List<Timed>(), on_board = List<Int>(), drawn = 0, ms = 0
   for (pause, move) in script {
     ms += pause
     match move {
       :draw(walk) => {
-        deeds.push(Timed { ms, deed: :draw(walk.spots()) })
+        deeds.push(Timed { ms, deed: :draw(walk.points()) })
         on_board.push(drawn)
         drawn += 1
       }
@@ -52,119 +40,274 @@ fn deeds_of(script: Script) -> List<Timed> {
   deeds
 }
 
+// Returns 150 moves, mostly in bursts. A few strokes are long, and most are short.
+fn long_script(seed: u16) -> List<(Milliseconds, Move)> {
+  var rng = random.new(seed), script = List<(Milliseconds, Move)>()
+  for i in 0..150 {
+    pause = if rng.below(10) == 0 { rng.below(4001) } else { rng.below(20) }
+    size = if i % 50 == 0 { 300 } else { 1 + rng.below(12) }
+    walk = Walk { seed: u16(rng.below(1 << 16)), size, stride: Stride.all[rng.below(5)] }
+    script.push((pause, if i % 7 == 6 { :erase(u8(rng.below(256))) } else { :draw(walk) }))
+  }
+
+  script
+}
+
 fn Timed.line(self) -> Text {
   time = "{@ms / 1000}.{(@ms % 1000).zero_pad(3)}"
   match @deed {
-    :draw(spots) => "{time} stroke " + spots.map(spot => "{spot.x},{spot.y}").join(" ")
+    :draw(points) => "{time} stroke " + points.map(point => "{point.x},{point.y}").join(" ")
     :erase(id) => "{time} erase {id + 1}"
   }
 }
 
-data Ink { spots: List<Spot>, has_arrived: List<Bool>, is_erased: Bool = false }
+// ## The pupil's board
 
-fn Ink.arrived_spots(self) -> List<Spot> {
-  var arrived = List<Spot>()
-  for index, spot in @spots {
-    if @has_arrived[index] { arrived.push(spot) }
-  }
-
-  arrived
+data Ink {
+  points: Points,
+  arrivals: List<Int?>,  // For each point, how many messages it takes to bring it.
+  drawn_by: Int,
+  erased_by: Int? = none,
 }
 
-fn squared(a: Spot, b: Spot) -> Int { (a.x - b.x).pow(2) + (a.y - b.y).pow(2) }
-
-// Returns how far a missing point is from the line that stands in for it, in hundredths, rounded
-// up.
-fn Ink.error_at(self, index: Int) -> Int {
-  var from = index, to = index
-  while not @has_arrived[from] { from -= 1 }
-  while not @has_arrived[to] { to += 1 }
-  (a, b, p) = (@spots[from], @spots[to], @spots[index])
-
-  // The distance is the square root of top / bottom.
-  var top = min(squared(p, a), squared(p, b)), bottom = 1
-  if (squared(p, a) - squared(p, b)).abs() < squared(a, b) {
-    top = ((b.x - a.x) * (p.y - a.y) - (b.y - a.y) * (p.x - a.x)).pow(2)
-    bottom = squared(a, b)
-  }
-
-  var hundredths = (10_000 * top / bottom).isqrt()
-  while hundredths * hundredths * bottom < 10_000 * top { hundredths += 1 }
-  hundredths
+fn Ink.has(self, index: Int, messages: Int) -> Bool {
+  @arrivals[index] is some(needed) and needed <= messages
 }
 
-// Returns none if no point is missing.
-fn worst_error(inks: [Ink]) -> Int? {
-  var errors = List<Int>()
-  for ink in inks {
-    for index, has_arrived in ink.has_arrived {
-      if not ink.is_erased and not has_arrived { errors.push(ink.error_at(index)) }
+// A point that's missing, the points on either side of it that aren't, and its error in hundredths.
+data Miss { from: Int, index: Int, to: Int, error: Int }
+
+fn Ink.misses(self, messages: Int) -> List<Miss> {
+  var misses = List<Miss>(), from = 0
+  for to in 1..@points.size {
+    if not @has(to, messages) { continue }
+    for index in from + 1..to {
+      error = model.hundredths_off(@points[index], @points[from], @points[to])
+      misses.push(Miss { from, index, to, error })
     }
+
+    from = to
   }
 
-  errors.max()
+  misses
 }
 
-// An age, an index and two parts of a correction, at these sizes.
-const longest_refinement = 6
+fn Ink.worst_miss(self, messages: Int) -> Miss? {
+  @misses(messages).min_by(miss => {
+    (-miss.error, miss.from, (miss.index - (miss.from + miss.to) / 2).abs())
+  })
+}
 
-test "every message keeps the rules" (script: Script, rate: Rate) {
-  deeds = deeds_of(script)
+// Returns the refinement that the rules ask for, given each stroke's worst point.
+fn next_refinement(inks: [Ink], worst: [Miss?]) -> Message? {
+  id = try worst.find_min_by(miss => -(miss?.error else -1))
+  Miss { from, index, to, .. } = try worst[id]
+  (a, p, b) = (inks[id].points[from], inks[id].points[index], inks[id].points[to])
+  x = p.x - guess(a.x, b.x, index - from, to - from)
+  y = p.y - guess(a.y, b.y, index - from, to - from)
+  :refine(inks.size - 1 - id, index, Offset { x, y })
+}
+
+fn guess(a: Int, b: Int, done: Int, whole: Int) -> Int {
+  (2 * (a * (whole - done) + b * done) + whole).floor_div(2 * whole)
+}
+
+// ## Watching a stream
+
+// How many slots and bytes have gone by, at the end of the header or of a message.
+data Milestone { slots: Int, bytes: Int }
+
+data Run {
+  deeds: List<Timed>,
+  recorded: Lesson,
+  rate: Allowance,
+  stream: List<u8>,
+  messages: List<Message>,
+  milestones: List<Milestone>,  // By the number of messages.
+  inks: List<Ink>,
+}
+
+// Encodes a lesson, and checks that each message is the one that the rules ask for.
+fn watch(take deeds: List<Timed>, rate: Allowance) -> Run {
   recorded = lesson.parse(deeds.map(deed => deed.line()).join("\n"))
-  stream = encoder.encode(recorded, rate).stream
+  encoded = encoder.encode(recorded, rate)
 
-  var receiver = Receiver(stream), inks = List<Ink>(), delivered = 0
-  var free_without_refinements = 4, busy_slots: List<Int> = [0, 1, 2, 3]
-  loop {
-    (start, bytes_before) = (receiver.slot, receiver.bytes_read())
-    next = receiver.receive()
-    size = receiver.bytes_read() - bytes_before
+  var input = cursor.new(encoded.stream)
+  expect input.bytes(3) == "WB1".bytes and input.varint() == u64(rate)
+
+  var slot = input.position(), free_without_refinements = slot, delivered = 0
+  var busy_slots = List.filled_by(slot, i => Int(i)), milestones = List<Milestone>()
+  var messages = List<Message>(), inks = List<Ink>(), worst = List<Miss?>()
+  milestones.push(Milestone { slots: slot, bytes: slot })
+  while messages.last() is not some(:end) {
+    (start, bytes_before) = (slot, input.position())
+    next = message.read(edit input)
+    size = input.position() - bytes_before
     for i in 0..size { busy_slots.push(start + i) }
+    slot += if next is :wait(slots) { slots } else { size }
+    messages.push(next)
+    milestones.push(Milestone { slots: slot, bytes: input.position() })
 
     if next is :stroke(_, _) | :erase(_) {
       expect start == max(free_without_refinements, (deeds[delivered].ms * rate).ceil_div(1000))
-      free_without_refinements = start + size
+      free_without_refinements = slot
       delivered += 1
     }
 
     match next {
       :stroke(_, steps) => {
-        :draw(spots) = deeds[delivered - 1].deed else panic("a stroke came in place of an erasure")
-        var has_arrived: List<Bool> = [true]
-        for step in steps { has_arrived += List.filled(step.skipped, false) + [true] }
-        expect has_arrived.size == spots.size
-        inks.push(Ink { spots, has_arrived })
+        :draw(points) = deeds[delivered - 1].deed else panic("a stroke came in place of an erasure")
+        var arrivals: List<Int?> = [messages.size]
+        for step in steps {
+          arrivals += List.filled<Int?>(step.skipped, none) + [messages.size]
+        }
+
+        expect arrivals.size == points.size
+        inks.push(Ink { points, arrivals, drawn_by: messages.size })
+        worst.push(inks[inks.size - 1].worst_miss(messages.size))
       }
       :erase(age) => {
-        expect deeds[delivered - 1].deed == :erase(inks.size - 1 - age)
-        inks[inks.size - 1 - age].is_erased = true
+        id = inks.size - 1 - age
+        expect deeds[delivered - 1].deed == :erase(id)
+        inks[id].erased_by = messages.size
+        worst[id] = none
       }
       :refine(age, index, _) => {
         id = inks.size - 1 - age
-        expect id >= 0 and not inks[id].is_erased and not inks[id].has_arrived[index]
-        expect inks[id].error_at(index) == worst_error(inks)
-        inks[id].has_arrived[index] = true
+        expect id >= 0 and inks[id].erased_by is none and inks[id].arrivals[index] is none
+        expect next_refinement(inks, worst) == next
+        inks[id].arrivals[index] = messages.size
+        worst[id] = inks[id].worst_miss(messages.size)
       }
       :wait(slots) => {
         expect delivered < deeds.size
-        expect worst_error(inks) is none or slots < longest_refinement
+        if next_refinement(inks, worst) is some(due) { expect slots < message.encode(due).size }
       }
-      :end => break
-    }
-
-    // Checking every message would be slow, so the decoder is checked at about one in five.
-    if receiver.slot % 5 == 0 {
-      seconds = lesson.Thousandths.units((receiver.slot * 1000).ceil_div(rate))
-      shown = view.at(stream, lesson.Seconds.of(seconds), recorded).strokes
-      expect shown.map(stroke => stroke.points.map(point => Spot { x: point.x, y: point.y }))
-        == inks.filter(ink => not ink.is_erased).map(ink => ink.arrived_spots())
-      for stroke in shown {
-        expect stroke.error.units == (worst_error([inks[stroke.id]]) else 0)
-      }
+      :end => expect start == encoded.exact_by
     }
   }
 
-  expect delivered == deeds.size and worst_error(inks) is none
-  expect busy_slots.size == stream.size
+  expect delivered == deeds.size and worst.all(miss => miss is none)
+  expect encoded.rough_by == free_without_refinements
+  expect busy_slots.size == encoded.stream.size
   for i in rate..busy_slots.size { expect busy_slots[i] - busy_slots[i - rate] >= rate }
+  Run { deeds, recorded, rate, stream: encoded.stream, messages, milestones, inks }
+}
+
+// ## Looking at the decoder
+
+// Returns the strokes that a pupil has after some messages. Their errors are measured against the
+// points that `known` messages bring, or against all of them.
+fn Run.strokes_after(self, messages: Int, known: Int?) -> List<VisibleStroke> {
+  var strokes = List<VisibleStroke>()
+  for id, ink in @inks {
+    if ink.drawn_by > messages or ink.erased_by is some(by) and by <= messages { continue }
+
+    var points = List<Point>()
+    for index, point in ink.points {
+      if ink.has(index, messages) { points.push(point) }
+    }
+
+    misses = ink.misses(messages)
+    seen = misses.filter(miss => if known is some(all) { ink.has(miss.index, all) } else { true })
+    strokes.push(VisibleStroke {
+      id,
+      points,
+      full_size: ink.points.size,
+      error: geometry.Distance.units(seen.map(miss => miss.error).max() else 0),
+      is_lower_bound: seen.size < misses.size,
+    })
+  }
+
+  strokes
+}
+
+// Checks what the first `size` bytes of the stream show at a moment, with the lesson and without.
+fn Run.look(self, ms: Int, size: Int) {
+  in_file = @milestones.filter(milestone => milestone.bytes <= size)
+  passed = in_file.filter(milestone => 1000 * i128(milestone.slots) <= i128(ms) * @rate)
+  messages = max(passed.size - 1, 0)
+  moment = lesson.Seconds.of(lesson.Thousandths.units(ms))
+
+  shown = view.at(@stream[..size], moment, @recorded)
+  expect shown.strokes == @strokes_after(messages, none)
+  expect shown.bytes_received == (passed.last()?.bytes else 0)
+  expect shown.is_cut_short == (size < @stream.size)
+
+  done = @deeds.filter(timed => timed.ms <= ms)
+  expect shown.lag == Lag {
+    strokes: done.count(timed => timed.deed is :draw(_))
+      - @messages[..messages].count(sent => sent is :stroke(_, _)),
+    erasures: done.count(timed => timed.deed is :erase(_))
+      - @messages[..messages].count(sent => sent is :erase(_)),
+  }
+
+  expect view.at(@stream[..size], moment, none).strokes
+    == @strokes_after(messages, in_file.size - 1)
+}
+
+// Looks just before and just after some messages arrive, at moments in between, and at what's left
+// if the stream is cut short. Checking every message would be slow.
+fn Run.look_around(self, times: Int, seed: u16) {
+  var rng = random.new(seed)
+  end_ms = (1000 * @milestones[@messages.size].slots).ceil_div(@rate)
+  for _ in 0..times {
+    arrival_ms = (1000 * @milestones[rng.below(@milestones.size)].slots).ceil_div(@rate)
+    @look(arrival_ms - 1, @stream.size)
+    @look(arrival_ms, @stream.size)
+    @look(rng.below(end_ms + 1), @stream.size)
+    @look(rng.below(end_ms + 1), @stream.size - rng.below(@stream.size - @milestones[0].bytes) - 1)
+  }
+
+  @look(end_ms, @stream.size)
+}
+
+// ## The tests
+
+type SlowRate = Int where 1 <= it <= 100
+
+// The strokes are short, so that many lessons can be tried.
+fn shortened(script: Script) -> List<(Milliseconds, Move)> {
+  script.map(((pause, move)) => {
+    :draw(walk) = move else return (pause, move)
+    (pause, Move.draw(Walk { ..walk, size: (walk.size - 1) % 40 + 1 }))
+  })
+}
+
+test "every message keeps the rules" (script: Script, rate: SlowRate, seed: u16) {
+  run = watch(deeds_of(shortened(script)), rate)
+  run.look_around(run.messages.size / 5 + 1, seed)
+}
+
+test "so it does with long strokes, at any allowance" (script: Script, rate: Allowance, seed: u16) {
+  watch(deeds_of(script), rate).look_around(2, seed)
+}
+
+test "so it does in a long lesson, whose numbers take more than a byte" {
+  seed: u16 = each(1, 2)
+  run = watch(deeds_of(long_script(seed)), each(7, 127, 128, 300, 16_384, 1_000_000_000))
+  run.look_around(3, seed)
+
+  expect run.messages.any(sent => sent is :erase(age) and age >= 32)
+  expect run.messages.any(sent => sent is :refine(_, index, _) and index >= 128)
+
+  // A slow link builds up a deep backlog, and a fast one is idle for long.
+  expect run.rate > 128 or run.messages.any(sent => sent is :refine(age, _, _) and age >= 32)
+  expect run.rate < 16_384 or run.messages.any(sent => sent is :wait(slots) and slots >= 4096)
+}
+
+test "so it does in a long lesson of any shape" (seed: u16, rate: u8) {
+  watch(deeds_of(long_script(seed)), 100 + 4 * Int(rate)).look_around(1, seed)
+}
+
+// An old stroke's late point takes two bytes for its age and two for its index. Whatever the time
+// that's left before the next event, its refinement goes only if all of it fits.
+test "a long refinement fits, or waits, to the slot" {
+  long = Walk { seed: 1, size: 300, stride: :sweep }.points()
+  var deeds: List<Timed> = [Timed { ms: 0, deed: :draw(long) }]
+  for _ in 0..32 { deeds.push(Timed { ms: 0, deed: :draw([geometry.origin]) }) }
+  deeds.push(Timed { ms: 200 + each(0..24), deed: :erase(0) })
+
+  run = watch(deeds, 1000)
+  expect run.messages.any(sent => sent is :refine(32, index, _) and index >= 128)
 }
