@@ -51,7 +51,7 @@ fn first_message(stream: [u8]) -> Message {
 
 // ## A message
 
-spec fn message_bytes(message: Message) -> List<u8> {
+pub spec fn message_bytes(message: Message) -> List<u8> {
   match message {
     :end => leb128.encoding(0)
     :wait(slots) => leb128.encoding(4 * slots)

@@ -3,7 +3,8 @@ must only panic explicitly
 
 import cursor { Cursor }
 import ./link { Allowance }
-import ./message { Message }
+import ./message { Message, message_bytes }
+import ./transcript { header_bytes, slots_for }
 
 pub type Receiver {
   input: Cursor,
@@ -19,7 +20,19 @@ pub table StreamError | message: Str {
   bytes_after_end     | "the stream has bytes after its end"
 }
 
+pub spec fn Receiver.unread(self) -> [u8] { @input.rest }
+
 pub fn Receiver.new(stream: [u8]) -> Receiver {
+  // Any header that a sender writes is accepted, and takes the slots that it took there.
+  claim every allowance: Allowance {
+    if stream.starts_with(header_bytes(allowance)) {
+      succeeds
+        and result.allowance == allowance
+        and result.slot == header_bytes(allowance).size
+        and stream == header_bytes(allowance) + result.unread()
+    }
+  }
+
   var input = cursor.new(stream)
   magic = input.bytes(link.magic.size) catch _ { fail StreamError.not_a_stream }
   if magic != link.magic.bytes { fail StreamError.not_a_stream }
@@ -33,6 +46,18 @@ pub fn Receiver.bytes_read(self) -> Size { @input.position() }
 pub fn Receiver.receive(edit self) -> Message {
   // No stream can make its bytes arrive faster than one in each slot.
   claim if succeeds { old @input.rest.size - @input.rest.size <= @slot - old @slot }
+
+  // So is any message, unless it's an end that isn't last, or the slots can't be counted.
+  claim every sent: Message {
+    if (old self).unread().starts_with(message_bytes(sent))
+        and (sent is not :end or (old self).unread() == message_bytes(sent))
+        and old @slot + slots_for(sent) <= Int.max_value() {
+      succeeds
+        and result == sent
+        and @slot == old @slot + slots_for(sent)
+        and (old self).unread() == message_bytes(sent) + @unread()
+    }
+  }
 
   unread = @input.remaining()
   next = message.read(edit @input)

@@ -3,20 +3,27 @@ import leb128
 import ./lesson { StrokeId }
 import ./link { Allowance, Slot }
 import ./message { Age, Message }
+import ./transcript { Transcript }
 
 pub type Sender {
   pub readonly bytes: List<u8>,
   pub readonly slot: Int,                     // The first slot that's still free.
   pub readonly is_on_board: List<Bool> = [],  // For each stroke that has been sent.
+  pub readonly sent: ProofOnly<Transcript>,
 }
+  // The bytes and the count of slots are just those of the messages that have been sent.
+  claim @bytes == @sent.bytes() and @slot == @sent.slots()
+
   // The stream is never ahead of its allowance, and can't make up for quiet time with a burst.
   claim @bytes.size <= @slot
   claim every method { 0 <= @bytes.size - old @bytes.size <= @slot - old @slot }
 
 pub fn Sender.new(allowance: Allowance) -> Sender {
+  claim result.sent == Transcript { allowance, messages: [] } and result.is_on_board.is_empty()
+
   var bytes = copy link.magic.bytes
   leb128.put(edit bytes, u64(allowance))
-  Sender { slot: bytes.size, bytes }
+  Sender { slot: bytes.size, bytes, sent: proof_only(Transcript { allowance, messages: [] }) }
 }
 
 pub fn Sender.age_of(self, id: StrokeId) -> Age {
@@ -38,6 +45,7 @@ pub fn Sender.send(edit self, next: Message) {
     age < @is_on_board.size and @is_on_board[@is_on_board.size - 1 - age]
   }
 
+  claim @sent == (old @sent).followed_by(next)
   claim @bytes == old @bytes + message.encode(next)
   claim @slot == old @slot + message.encode(next).size
 
@@ -51,6 +59,7 @@ pub fn Sender.send(edit self, next: Message) {
   encoded = message.encode(next)
   @slot += encoded.size
   @bytes.extend(encoded)
+  @sent = proof_only(@sent.followed_by(next))
   match next {
     :stroke(_, _) => @is_on_board.push(true)
     :erase(age) => @is_on_board[@is_on_board.size - 1 - age] = false
@@ -62,8 +71,12 @@ pub fn Sender.send(edit self, next: Message) {
 pub fn Sender.wait_until(edit self, due: Slot) {
   claim @slot == max(old @slot, due)
   claim @is_on_board == old @is_on_board
+  claim @sent
+    == if old @slot >= due { old @sent } else { (old @sent).followed_by(:wait(due - old @slot)) }
 
   if @slot >= due { return }
-  @bytes.extend(message.encode(:wait(due - @slot)))
+  pause: Message = :wait(due - @slot)
+  @bytes.extend(message.encode(pause))
+  @sent = proof_only(@sent.followed_by(pause))
   @slot = due
 }
