@@ -5,12 +5,15 @@ import sorted { SortedMap }
 import ./geometry { Mark, Offset, Point }
 import ./lesson { StrokeId }
 import ./message { Age, Message, Step }
+import ./sketch { Sketch, rough_points }
 
 pub type Stroke {
   pub readonly full_size: Size,  // How many points the teacher's stroke has.
   pub readonly is_erased: Bool = false,
   arrived: SortedMap<Size, Point>,  // By their indexes in the teacher's stroke.
 }
+  claim @arrived.is_valid() and @arrived.has(0)
+  claim every entry in @arrived.entries() { entry.key < @full_size }
 
 // Erased strokes are kept, so that a stroke's id is its position.
 pub type Board { pub readonly strokes: List<Stroke> = [] }
@@ -20,6 +23,18 @@ pub table BoardError | message: Str {
   erased_stroke      | "the stream refers to a stroke that it has erased"
   bad_index          | "the stream adds a point where its stroke has no gap"
   off_the_board      | "the stream has a point that's out of range"
+}
+
+// The stroke's point at each index, or none if that hasn't arrived.
+pub spec fn Stroke.by_index(self) -> List<Point?> {
+  claim result.size == @full_size
+  claim every index in 0..@full_size { result[index] == @arrived.value_of(index) }
+
+  range_list(0, @full_size).map(index => @arrived.value_of(index))
+}
+
+pub spec fn Board.sketches(self) -> List<Sketch> {
+  @strokes.map(stroke => Sketch { points: stroke.by_index(), is_erased: stroke.is_erased })
 }
 
 // Returns the points that have arrived, in the order that the pen visited them.
@@ -32,6 +47,10 @@ pub fn Stroke.points(self) -> List<Point> { @arrived.values() }
 pub fn Board.new() -> Board { Board {} }
 
 pub fn Board.apply(edit self, next: Message) {
+  // A message has just the effect that it's defined to have, and is only refused if it has none.
+  claim succeeds == (sketch.after((old self).sketches(), next) is not none)
+  claim if succeeds { sketch.after((old self).sketches(), next) == @sketches() }
+
   // Only a stroke's own message adds it to the board.
   claim @strokes.size == old @strokes.size + if succeeds and next is :stroke(_, _) { 1 } else { 0 }
 
@@ -69,10 +88,21 @@ fn Board.visible_id(self, age: Age) -> StrokeId {
 }
 
 fn rough_stroke(start: Offset, steps: [Step]) -> Stroke {
+  claim succeeds == (rough_points(start, steps) is not none)
+  claim if succeeds {
+    rough_points(start, steps) == result.by_index() and not result.is_erased
+  }
+
   var arrived = SortedMap.new<Size, Point>(), size: Size = 1
   var pen = geometry.moved(geometry.origin, start) else fail BoardError.off_the_board
   _ = arrived.put(0, pen)
-  for step in steps {
+  for done, step in steps {
+    invariant arrived.is_valid() and every entry in arrived.entries() { entry.key < size }
+    invariant rough_points(start, steps[..done]) is some(points)
+      and points.size == size
+      and points[size - 1] == pen
+      and every index in 0..size { points[index] == arrived.value_of(index) }
+
     pen = geometry.moved(pen, step.offset) else fail BoardError.off_the_board
     size = Size.of(size + step.skipped + 1) else fail BoardError.bad_index
     _ = arrived.put(size - 1, pen)
@@ -83,10 +113,22 @@ fn rough_stroke(start: Offset, steps: [Step]) -> Stroke {
 
 // A refinement can only add a point between two others. It can't move one or lengthen the stroke.
 fn Stroke.refine(edit self, index: Size, correction: Offset) {
+  spec added = sketch.refined_point((old self).by_index(), index, correction)
+  claim succeeds == (added is not none) and @is_erased == old @is_erased
+  claim if succeeds {
+    @by_index() == (old self).by_index().with_item_at(index, added)
+  }
+
   before = @arrived.iter().at_most(index).descending().next() else panic("index 0 has arrived")
   after = @arrived.iter().greater_than(index).next() else fail BoardError.bad_index
   if before.key == index { fail BoardError.bad_index }
   if not (before.key < index < after.key) { panic("the map keeps its keys in order") }
+
+  spec points = @by_index()
+  prove points[before.key] == before.value and points[after.key] == after.value
+  prove every between in before.key + 1..after.key { points[between] is none }
+  prove sketch.last_before(points, index) == before.key
+  prove sketch.first_after(points, index) == after.key
 
   guess = geometry.predict(
     Mark { index: before.key, point: before.value },

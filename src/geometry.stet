@@ -33,6 +33,7 @@ pub data Mark { index: Size, point: Point }
 // others. Both ends of the link make this guess, so a refinement only has to correct it.
 pub fn predict(before: Mark, after: Mark, index: Size) -> Point {
   require before.index < index < after.index
+  claim never panics
 
   done = index - before.index
   whole = after.index - before.index
