@@ -4,8 +4,10 @@ must only panic explicitly
 import ./board { Board }
 import ./lesson { Seconds }
 import ./link { Allowance }
-import ./message
+import ./message { message_bytes }
 import ./receiver { Receiver }
+import ./sketch { replay }
+import ./transcript { Transcript }
 
 pub data Playback {
   board: Board,
@@ -16,9 +18,30 @@ pub data Playback {
 
 // With no moment, this plays the whole stream.
 pub fn play(stream: [u8], until: Seconds?) -> Playback {
+  // The board is made of just the messages that have arrived by that moment.
+  claim every sent: Transcript {
+    if stream == sent.bytes() and sent.is_playable() {
+      succeeds
+        and not result.is_cut_short
+        and replay(sent.messages[..sent.count_at(until)]) == result.board.sketches()
+    }
+  }
+
   var receiver = Receiver(stream), board = Board(), bytes_received = 0, is_cut_short = false
   last_slot = until.map(time => link.slots_ended_by(time, receiver.allowance)) else Int.max_value()
+  spec var count = 0
   while receiver.slot <= last_slot {
+    invariant not is_cut_short and count >= 0
+    invariant every sent: Transcript {
+      if stream == sent.bytes() and sent.is_playable() {
+        count < sent.messages.size
+          and count <= sent.count_at(until)
+          and receiver.slot == sent.first(count).slots()
+          and receiver.unread() == sent.messages[count..].flat_map(message_bytes)
+          and replay(sent.messages[..count]) == board.sketches()
+      }
+    }
+
     bytes_received = receiver.bytes_read()
     next = receiver.receive() catch message.ReadError.cut_short {
       is_cut_short = true
@@ -27,6 +50,7 @@ pub fn play(stream: [u8], until: Seconds?) -> Playback {
 
     if receiver.slot > last_slot { break }
     board.apply(next)
+    spec count += 1
     if next is :end {
       bytes_received = receiver.bytes_read()
       break

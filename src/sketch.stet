@@ -87,3 +87,10 @@ pub spec fn first_after(points: [Point?], index: Int) -> Int {
   next = index + 1
   if next == points.size or points[next] is not none { next } else { first_after(points, next) }
 }
+
+pub proof fn start_is_accepted(messages: [Message], count: Int) {
+  require replay(messages) is not none and 0 <= count <= messages.size
+  claim replay(messages[..count]) is not none
+
+  if count < messages.size { start_is_accepted(messages[..messages.size - 1], count) }
+}
