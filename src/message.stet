@@ -89,6 +89,7 @@ pub fn encode(message: Message) -> List<u8> {
 }
 
 pub fn read(edit input: Cursor) -> Message {
+  claim if succeeds { input.rest.size < old input.rest.size }
   claim every message: Message {
     if (old input.rest).starts_with(message_bytes(message)) {
       succeeds and result == message and old input.rest == message_bytes(message) + input.rest

@@ -1,6 +1,7 @@
 // Plays a stream up to a moment, to find what a pupil has by then.
 must only panic explicitly
 
+import sorted
 import ./board { Board }
 import ./lesson { Seconds }
 import ./link { Allowance }
@@ -18,10 +19,21 @@ pub data Playback {
 
 // With no moment, this plays the whole stream.
 pub fn play(stream: [u8], until: Seconds?) -> Playback {
+  // No stream, however damaged, can crash it or keep it going forever. The exception is a stroke of
+  // 2^48 points, which wouldn't fit in memory.
+  claim never panics except [sorted.SortedMap.count_one_more]
+  claim terminates
+
+  // No stream can deliver more than its allowance for each second so far.
+  claim if succeeds and until is some(time) {
+    1000 * result.bytes_received <= time.units * result.allowance
+  }
+
   // The board is made of just the messages that have arrived by that moment.
   claim every sent: Transcript {
     if stream == sent.bytes() and sent.is_playable() {
       succeeds
+        and result.allowance == sent.allowance
         and not result.is_cut_short
         and replay(sent.messages[..sent.count_at(until)]) == result.board.sketches()
     }
@@ -31,7 +43,9 @@ pub fn play(stream: [u8], until: Seconds?) -> Playback {
   last_slot = until.map(time => link.slots_ended_by(time, receiver.allowance)) else Int.max_value()
   spec var count = 0
   while receiver.slot <= last_slot {
+    decreases receiver.unread().size
     invariant not is_cut_short and count >= 0
+    invariant receiver.bytes_read() <= receiver.slot and bytes_received <= last_slot
     invariant every sent: Transcript {
       if stream == sent.bytes() and sent.is_playable() {
         count < sent.messages.size

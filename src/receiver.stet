@@ -45,7 +45,9 @@ pub fn Receiver.bytes_read(self) -> Size { @input.position() }
 
 pub fn Receiver.receive(edit self) -> Message {
   // No stream can make its bytes arrive faster than one in each slot.
-  claim if succeeds { old @input.rest.size - @input.rest.size <= @slot - old @slot }
+  claim if succeeds {
+    0 < old @input.rest.size - @input.rest.size <= @slot - old @slot
+  }
 
   // So is any message, unless it's an end that isn't last, or the slots can't be counted.
   claim every sent: Message {
