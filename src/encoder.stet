@@ -1,26 +1,33 @@
 // Turns a lesson into a stream, by deciding what the link carries next. Strokes and erasures go as
 // soon as they can, and refinements only get slots that would otherwise be idle.
 import ./geometry { Mark, Points }
-import ./lesson { Action, Lesson, StrokeId }
+import ./lesson { Event, Lesson, StrokeId }
 import ./link { Allowance, Slot }
 import ./message { Message, Step }
 import ./outline { Gap }
 import ./playback
+import ./rules
 import ./sender { Sender }
+import ./transcript { Transcript }
 
 pub data Encoded {
   stream: List<u8>,
   rough_by: Int,  // How many slots it takes for every stroke and erasure to arrive.
   exact_by: Int,  // How many it takes for every refinement to arrive as well.
+  sent: ProofOnly<Transcript>,
 }
 
 type Encoder {
   sender: Sender,
+  allowance: Allowance,
+  delivered: ProofOnly<List<Event>> = proof_only([]),
   originals: List<Points> = [],  // The strokes that have been sent, by id.
 
   // Every gap on the pupil's board. An erased stroke's gaps stay until they reach the front.
   backlog: Heap<Flaw> = Heap(),
 }
+  claim @sender.sent.allowance == @allowance and rules.tells(@sender.sent, @delivered)
+  claim every message in @sender.sent.messages { message is not :end }
 
 data Flaw { id: StrokeId, gap: Gap }
 
@@ -33,20 +40,28 @@ fn is_worse(a: Flaw, b: Flaw) -> Bool {
 
 pub fn encode(lesson: Lesson, allowance: Allowance) -> Encoded {
   claim restores(result.stream, lesson)
+  claim result.stream == result.sent.bytes() and result.sent.allowance == allowance
+  claim rules.tells(result.sent, lesson.events)
+  claim result.rough_by == rules.rough_by(result.sent)
 
-  var encoder = Encoder { sender: Sender(allowance) }
-  for event in lesson.events {
-    encoder.deliver(event.action, link.first_slot_from(event.time, allowance))
+  var encoder = Encoder { sender: Sender(allowance), allowance }
+  for done, event in lesson.events {
+    invariant encoder.allowance == allowance and encoder.delivered == lesson.events[..done]
+    invariant encoder.sender.slot == rules.rough_by(encoder.sender.sent)
+
+    encoder.deliver(event)
   }
 
   rough_by = encoder.sender.slot
   encoder.refine(none)
-  exact_by = encoder.sender.slot
-  encoder.sender.send(:end)
 
-  stream = encoder.sender.bytes
+  var sender = take encoder.sender
+  exact_by = sender.slot
+  sender.send(:end)
+
+  stream = sender.bytes
   if not restores(stream, lesson) { panic("the stream doesn't decode to the lesson") }
-  Encoded { stream, rough_by, exact_by }
+  Encoded { stream, rough_by, exact_by, sent: sender.sent }
 }
 
 // Returns true if a pupil who gets all of `stream` has just the lesson's surviving strokes, each
@@ -64,16 +79,15 @@ fn restores(stream: [u8], lesson: Lesson) -> Bool {
   true
 }
 
-// Sends a stroke's rough shape or an erasure, which the teacher made just before slot `due`.
-fn Encoder.deliver(edit self, action: Action, due: Slot) {
-  // Whatever is waiting to be refined, the message goes as soon as it's due and the link is free.
-  claim @sender.slot - max(old @sender.slot, due) == match action {
-    :draw(points) => message.encode(rough_shape(points, outline.main_points(points))).size
-    :erase(id) => message.encode(:erase(@sender.age_of(id))).size
-  }
+// Sends a stroke's rough shape or an erasure, as soon as it's due and the link is free.
+fn Encoder.deliver(edit self, event: Event) {
+  proved require @sender.slot == rules.rough_by(@sender.sent)
+  claim @sender.slot == rules.rough_by(@sender.sent)
+  claim @delivered == old @delivered + [event] and @allowance == old @allowance
 
-  @fill_until(due)
-  match action {
+  @fill_until(link.first_slot_from(event.time, @allowance))
+  @delivered = proof_only(@delivered + [event])
+  match event.action {
     :draw(points) => {
       id = @originals.size
       main_points = outline.main_points(points)
@@ -89,6 +103,7 @@ fn Encoder.deliver(edit self, action: Action, due: Slot) {
 fn Encoder.fill_until(edit self, due: Slot) {
   // The link is free exactly when it would have been with no refinements at all.
   claim @sender.slot == max(old @sender.slot, due)
+  claim only_polished(old self, self)
 
   @refine(due)
   @sender.wait_until(due)
@@ -98,8 +113,11 @@ fn Encoder.fill_until(edit self, due: Slot) {
 fn Encoder.refine(edit self, due: Slot?) {
   claim old @sender.slot <= @sender.slot
   claim if due is some(slot) { @sender.slot <= max(old @sender.slot, slot) }
+  claim only_polished(old self, self)
 
   while @backlog.peek() is some(worst) {
+    invariant only_polished(old self, self)
+
     Flaw { id, gap } = copy worst
     if not @sender.is_on_board[id] {
       @backlog.pop(is_worse)
@@ -113,6 +131,12 @@ fn Encoder.refine(edit self, due: Slot?) {
     @backlog.pop(is_worse)
     @add_gaps(id, [gap.from, gap.furthest, gap.to])
   }
+}
+
+spec fn only_polished(before: Encoder, now: Encoder) -> Bool {
+  now.allowance == before.allowance
+    and now.delivered == before.delivered
+    and rules.rough_by(now.sender.sent) == rules.rough_by(before.sender.sent)
 }
 
 fn Encoder.add_gaps(edit self, id: StrokeId, sent: [Size]) {
