@@ -140,6 +140,8 @@ spec fn only_polished(before: Encoder, now: Encoder) -> Bool {
 }
 
 fn Encoder.add_gaps(edit self, id: StrokeId, sent: [Size]) {
+  proved require sent.size > 0 and outline.is_rising(sent)
+
   for gap in outline.gaps(@originals[id], sent) { @backlog.push(Flaw { id, gap }, is_worse) }
 }
 

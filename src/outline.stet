@@ -13,6 +13,19 @@ const min_tolerance: Distance = 1
 // A run of unsent points. `from` and `to` are the indexes of the sent points on either side.
 pub data Gap { from: Size, furthest: Size, to: Size, error: Distance } where from < furthest < to
 
+pub spec fn Gap.covers(self, index: Int) -> Bool { @from < index < @to }
+
+// True if `sent` rises from a stroke's first index to its last.
+pub spec fn spans(sent: [Size], size: Int) -> Bool {
+  is_rising(sent) and sent.first() == 0 and sent.last() is some(last) and last == size - 1
+}
+
+pub spec fn is_rising(sent: [Size]) -> Bool {
+  every j in 0..sent.size {
+    every i in 0..j { sent[i] < sent[j] }
+  }
+}
+
 // Returns none if there are no points between `from` and `to`.
 pub fn gap_between(points: [Point], from: Size, to: Size) -> Gap? {
   require from < to < points.size
@@ -37,10 +50,27 @@ pub fn gap_between(points: [Point], from: Size, to: Size) -> Gap? {
   Gap { from, furthest, to, error }
 }
 
+pub spec fn is_skipped(sent: [Size], index: Size) -> Bool {
+  sent.size > 0 and sent[0] < index < sent[sent.size - 1] and not sent.has(index)
+}
+
 // Returns the gaps that remain once the points at `sent`, which is in rising order, have been sent.
 pub fn gaps(points: [Point], sent: [Size]) -> List<Gap> {
+  proved require sent.size > 0 and is_rising(sent)
+  claim every gap in result { sent.has(gap.from) and sent.has(gap.to) }
+
+  // Each unsent point is in one gap, and no other point is in any.
+  claim every index: Size {
+    result.count(gap => gap.covers(index)) == Int(is_skipped(sent, index))
+  }
+
   var found = List<Gap>()
   for i in 1..sent.size {
+    invariant every gap in found { sent.has(gap.from) and sent.has(gap.to) }
+    invariant every index: Size {
+      found.count(gap => gap.covers(index)) == Int(index < sent[i - 1] and is_skipped(sent, index))
+    }
+
     if gap_between(points, sent[i - 1], sent[i]) is some(gap) { found.push(gap) }
   }
 
@@ -50,11 +80,15 @@ pub fn gaps(points: [Point], sent: [Size]) -> List<Gap> {
 // Returns the indexes of the points that make the stroke's rough shape, in rising order. They
 // include both of its ends.
 pub fn main_points(points: Points) -> List<Size> {
+  claim spans(result, points.size) and result.size <= 16
+
   if points.size == 1 { return [0] }
 
   box = geometry.bounds(points) else panic("a stroke has a point")
   var chosen: List<Size> = [0, points.size - 1]
   while chosen.size < max_main_points {
+    invariant spans(chosen, points.size) and chosen.size <= 16
+
     remaining = gaps(points, chosen)
     worst = remaining.max_by(gap => gap.error) else break
     if is_tolerable(worst.error, box) { break }
