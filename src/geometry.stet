@@ -56,6 +56,9 @@ pub type Distance = Decimal(2)
 // Returns how far `point` is from the nearest part of the line that joins `start` to `end`. It
 // rounds up, so that a small error isn't reported as none.
 pub inline fn distance_to_segment(point: Point, start: Point, end: Point) -> Distance {
+  claim never panics
+  claim result >= 0
+
   estimate = estimate_hundredths(point, start, end)
   least = (estimate - estimate_margin).ceil()
   hundredths = least.to_int() else panic("32-bit points are under 2^33 apart")
@@ -75,7 +78,7 @@ inline fn estimate_hundredths(point: Point, start: Point, end: Point) -> F64 {
   (along_x, along_y) = vector(start, end)
   length_squared = along_x * along_x + along_y * along_y
   progress = x * along_x + y * along_y
-  if progress <= 0 { return 100 * length(x, y) }
+  if progress < 1 { return 100 * length(x, y) }
   if progress >= length_squared { return 100 * length(x - along_x, y - along_y) }
 
   100 * (x * along_y - y * along_x).abs() / length_squared.sqrt()
@@ -108,9 +111,22 @@ pub fn squared_distance(a: Point, b: Point) -> i128 {
 // The smallest upright rectangle around some points.
 pub data Bounds { low: Point, high: Point }
 
+pub spec fn Bounds.is_around(self, points: [Point]) -> Bool {
+  points.all(point => @low.x <= point.x <= @high.x and @low.y <= point.y <= @high.y)
+    and points.any(point => point.x == @low.x)
+    and points.any(point => point.x == @high.x)
+    and points.any(point => point.y == @low.y)
+    and points.any(point => point.y == @high.y)
+}
+
 pub fn bounds(points: [Point]) -> Bounds? {
+  claim (result is none) == points.is_empty()
+  claim if result is some(box) { box.is_around(points) }
+
   var low = try points.first(), high = low
-  for point in points {
+  for done, point in points {
+    invariant Bounds { low, high }.is_around(points[..max(done, 1)])
+
     low = Point { x: min(low.x, point.x), y: min(low.y, point.y) }
     high = Point { x: max(high.x, point.x), y: max(high.y, point.y) }
   }

@@ -15,6 +15,19 @@ pub data Gap { from: Size, furthest: Size, to: Size, error: Distance } where fro
 
 pub spec fn Gap.covers(self, index: Int) -> Bool { @from < index < @to }
 
+// True if the gap's error is that of its furthest point, and no point in it is further.
+pub spec fn Gap.is_measured(self, points: [Point]) -> Bool {
+  @to < points.size
+    and error_at(points, @from, @furthest, @to) == @error
+    and every index in @from + 1..@to { error_at(points, @from, index, @to) <= @error }
+}
+
+pub spec fn error_at(points: [Point], from: Int, index: Int, to: Int) -> Distance {
+  require 0 <= from < index < to < points.size
+
+  geometry.distance_to_segment(points[index], points[from], points[to])
+}
+
 // True if `sent` rises from a stroke's first index to its last.
 pub spec fn spans(sent: [Size], size: Int) -> Bool {
   is_rising(sent) and sent.first() == 0 and sent.last() is some(last) and last == size - 1
@@ -30,7 +43,9 @@ pub spec fn is_rising(sent: [Size]) -> Bool {
 pub fn gap_between(points: [Point], from: Size, to: Size) -> Gap? {
   require from < to < points.size
   claim (result is none) == (to == from + 1)
-  claim if result is some(gap) { gap.from == from and gap.to == to }
+  claim if result is some(gap) {
+    gap.from == from and gap.to == to and gap.is_measured(points)
+  }
 
   if to == from + 1 { return none }
 
@@ -39,6 +54,15 @@ pub fn gap_between(points: [Point], from: Size, to: Size) -> Gap? {
   middle = (from + to) / 2
   var furthest = from + 1, error: Distance = 0
   for index in from + 1..to {
+    invariant from < furthest < to
+    invariant if index == from + 1 {
+      error == 0 and furthest == index
+    } else {
+      error == error_at(points, from, furthest, to)
+    }
+
+    invariant every earlier in from + 1..index { error_at(points, from, earlier, to) <= error }
+
     distance = geometry.distance_to_segment(points[index], points[from], points[to])
     if distance > error
         or (distance == error and (index - middle).abs() < (furthest - middle).abs()) {
@@ -54,19 +78,35 @@ pub spec fn is_skipped(sent: [Size], index: Size) -> Bool {
   sent.size > 0 and sent[0] < index < sent[sent.size - 1] and not sent.has(index)
 }
 
+spec fn has_every_gap(found: [Gap], sent: [Size], count: Int) -> Bool {
+  require count <= sent.size
+
+  every i in 1..count {
+    sent[i] == sent[i - 1] + 1 or any gap in found { gap.from == sent[i - 1] and gap.to == sent[i] }
+  }
+}
+
 // Returns the gaps that remain once the points at `sent`, which is in rising order, have been sent.
 pub fn gaps(points: [Point], sent: [Size]) -> List<Gap> {
   proved require sent.size > 0 and is_rising(sent)
-  claim every gap in result { sent.has(gap.from) and sent.has(gap.to) }
+  claim every gap in result {
+    sent.has(gap.from) and sent.has(gap.to) and gap.is_measured(points)
+  }
 
   // Each unsent point is in one gap, and no other point is in any.
   claim every index: Size {
     result.count(gap => gap.covers(index)) == Int(is_skipped(sent, index))
   }
 
+  claim has_every_gap(result, sent, sent.size)
+
   var found = List<Gap>()
   for i in 1..sent.size {
-    invariant every gap in found { sent.has(gap.from) and sent.has(gap.to) }
+    invariant has_every_gap(found, sent, i)
+    invariant every gap in found {
+      sent.has(gap.from) and sent.has(gap.to) and gap.is_measured(points)
+    }
+
     invariant every index: Size {
       found.count(gap => gap.covers(index)) == Int(index < sent[i - 1] and is_skipped(sent, index))
     }
@@ -81,6 +121,14 @@ pub fn gaps(points: [Point], sent: [Size]) -> List<Gap> {
 // include both of its ends.
 pub fn main_points(points: Points) -> List<Size> {
   claim spans(result, points.size) and result.size <= 16
+
+  // Unless it has 16 points, it leaves out none that's far from it.
+  claim result.size == 16
+    or geometry.bounds(points) is some(box) and every i in 1..result.size {
+      every index in result[i - 1] + 1..result[i] {
+        is_close(error_at(points, result[i - 1], index, result[i]), box)
+      }
+    }
 
   if points.size == 1 { return [0] }
 
@@ -99,8 +147,18 @@ pub fn main_points(points: Points) -> List<Size> {
   chosen
 }
 
+// True if an error is at most one unit, or a twelfth of the box's diagonal.
+spec fn is_close(error: Distance, box: Bounds) -> Bool {
+  (width, height) = (box.high.x - box.low.x, box.high.y - box.low.y)
+  error <= 1 or 144 * error.units * error.units <= 10_000 * (width * width + height * height)
+}
+
 // This compares squares, since the diagonal itself would have to be rounded.
 fn is_tolerable(error: Distance, box: Bounds) -> Bool {
+  claim if result {
+    every less: Distance { less > error or is_close(less, box) }
+  }
+
   scaled = i128(error.units) * tolerance_divisor
   error <= min_tolerance or scaled * scaled <= 10_000 * geometry.squared_distance(box.low, box.high)
 }
