@@ -1,5 +1,6 @@
 // Turns a lesson into a stream, by deciding what the link carries next. Strokes and erasures go as
 // soon as they can, and refinements only get slots that would otherwise be idle.
+import ./backlog { Backlog, Flaw }
 import ./geometry { Mark, Points }
 import ./lesson { Event, Lesson, StrokeId }
 import ./link { Allowance, Slot }
@@ -24,19 +25,10 @@ type Encoder {
   originals: List<Points> = [],  // The strokes that have been sent, by id.
 
   // Every gap on the pupil's board. An erased stroke's gaps stay until they reach the front.
-  backlog: Heap<Flaw> = Heap(),
+  backlog: Backlog,
 }
   claim @sender.sent.allowance == @allowance and rules.tells(@sender.sent, @delivered)
   claim every message in @sender.sent.messages { message is not :end }
-
-data Flaw { id: StrokeId, gap: Gap }
-
-// The largest error goes first. A tie goes to the earlier stroke, and then to the earlier gap.
-fn is_worse(a: Flaw, b: Flaw) -> Bool {
-  if a.gap.error != b.gap.error { return a.gap.error > b.gap.error }
-  if a.id != b.id { return a.id < b.id }
-  a.gap.from < b.gap.from
-}
 
 pub fn encode(lesson: Lesson, allowance: Allowance) -> Encoded {
   claim restores(result.stream, lesson)
@@ -44,7 +36,7 @@ pub fn encode(lesson: Lesson, allowance: Allowance) -> Encoded {
   claim rules.tells(result.sent, lesson.events)
   claim result.rough_by == rules.rough_by(result.sent)
 
-  var encoder = Encoder { sender: Sender(allowance), allowance }
+  var encoder = Encoder { sender: Sender(allowance), allowance, backlog: Backlog() }
   for done, event in lesson.events {
     invariant encoder.allowance == allowance and encoder.delivered == lesson.events[..done]
     invariant encoder.sender.slot == rules.rough_by(encoder.sender.sent)
@@ -93,7 +85,7 @@ fn Encoder.deliver(edit self, event: Event) {
       main_points = outline.main_points(points)
       @sender.send(rough_shape(points, main_points))
       @originals.push(points)
-      @add_gaps(id, main_points)
+      @backlog.add_gaps(id, points, main_points)
     }
     :erase(id) => @sender.send(:erase(@sender.age_of(id)))
   }
@@ -115,12 +107,12 @@ fn Encoder.refine(edit self, due: Slot?) {
   claim if due is some(slot) { @sender.slot <= max(old @sender.slot, slot) }
   claim only_polished(old self, self)
 
-  while @backlog.peek() is some(worst) {
+  while @backlog.worst() is some(worst) {
     invariant only_polished(old self, self)
 
-    Flaw { id, gap } = copy worst
+    Flaw { id, gap } = worst
     if not @sender.is_on_board[id] {
-      @backlog.pop(is_worse)
+      @backlog.remove_worst()
       continue
     }
 
@@ -128,8 +120,8 @@ fn Encoder.refine(edit self, due: Slot?) {
     if due is some(slot) and not @sender.has_room(next, slot) { return }
 
     @sender.send(next)
-    @backlog.pop(is_worse)
-    @add_gaps(id, [gap.from, gap.furthest, gap.to])
+    @backlog.remove_worst()
+    @backlog.add_gaps(id, @originals[id], [gap.from, gap.furthest, gap.to])
   }
 }
 
@@ -137,12 +129,6 @@ spec fn only_polished(before: Encoder, now: Encoder) -> Bool {
   now.allowance == before.allowance
     and now.delivered == before.delivered
     and rules.rough_by(now.sender.sent) == rules.rough_by(before.sender.sent)
-}
-
-fn Encoder.add_gaps(edit self, id: StrokeId, sent: [Size]) {
-  proved require sent.size > 0 and outline.is_rising(sent)
-
-  for gap in outline.gaps(@originals[id], sent) { @backlog.push(Flaw { id, gap }, is_worse) }
 }
 
 fn rough_shape(points: Points, main_points: [Size]) -> Message {

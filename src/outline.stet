@@ -22,6 +22,10 @@ pub spec fn Gap.is_measured(self, points: [Point]) -> Bool {
     and every index in @from + 1..@to { error_at(points, @from, index, @to) <= @error }
 }
 
+pub spec fn Gap.is_between(self, points: [Point], sent: [Size]) -> Bool {
+  sent.has(@from) and sent.has(@to) and @is_measured(points)
+}
+
 pub spec fn error_at(points: [Point], from: Int, index: Int, to: Int) -> Distance {
   require 0 <= from < index < to < points.size
 
@@ -89,9 +93,7 @@ spec fn has_every_gap(found: [Gap], sent: [Size], count: Int) -> Bool {
 // Returns the gaps that remain once the points at `sent`, which is in rising order, have been sent.
 pub fn gaps(points: [Point], sent: [Size]) -> List<Gap> {
   proved require sent.size > 0 and is_rising(sent)
-  claim every gap in result {
-    sent.has(gap.from) and sent.has(gap.to) and gap.is_measured(points)
-  }
+  claim every gap in result { gap.is_between(points, sent) }
 
   // Each unsent point is in one gap, and no other point is in any.
   claim every index: Size {
@@ -103,9 +105,7 @@ pub fn gaps(points: [Point], sent: [Size]) -> List<Gap> {
   var found = List<Gap>()
   for i in 1..sent.size {
     invariant has_every_gap(found, sent, i)
-    invariant every gap in found {
-      sent.has(gap.from) and sent.has(gap.to) and gap.is_measured(points)
-    }
+    invariant every gap in found { gap.is_between(points, sent) }
 
     invariant every index: Size {
       found.count(gap => gap.covers(index)) == Int(index < sent[i - 1] and is_skipped(sent, index))
@@ -140,8 +140,16 @@ pub fn main_points(points: Points) -> List<Size> {
     remaining = gaps(points, chosen)
     worst = remaining.max_by(gap => gap.error) else break
     if is_tolerable(worst.error, box) { break }
+
+    // The new point is one that was skipped, so the indexes stay distinct.
+    prove is_skipped(chosen, worst.furthest)
     chosen.push(worst.furthest)
+    prove every j in 0..chosen.size {
+      every i in 0..j { chosen[i] != chosen[j] }
+    }
+
     chosen.sort()
+    prove is_rising(chosen)
   }
 
   chosen
