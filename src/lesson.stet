@@ -20,9 +20,38 @@ pub type Lesson {
   pub readonly events: List<Event> = [],
   pub readonly is_on_board: List<Bool> = [],  // For each stroke, after the last event.
 }
+  claim is_possible(@events)
+  claim @is_on_board == board_after(@events).map(drawing => not drawing.is_erased)
+
+// A stroke on the teacher's board.
+pub spec data Drawing { points: Points, is_erased: Bool }
+
+pub spec fn board_after(events: [Event]) -> List<Drawing> {
+  last = events.last() else return []
+  board = board_after(events[..events.size - 1])
+  match last.action {
+    :draw(points) => board + [Drawing { points, is_erased: false }]
+    :erase(id) => if id < board.size {
+      board.with_item_at(id, Drawing { points: board[id].points, is_erased: true })
+    } else {
+      board
+    }
+  }
+}
+
+pub spec fn is_possible(events: [Event]) -> Bool {
+  every i, event in events { can_follow(events[..i], event) }
+}
+
+pub spec fn can_follow(events: [Event], next: Event) -> Bool {
+  board = board_after(events)
+  if next.action is :erase(id) { id < board.size and not board[id].is_erased } else { true }
+}
 
 // Returns every stroke, by id, even those that are erased.
 pub fn Lesson.strokes(self) -> List<Points> {
+  claim result == board_after(@events).map(drawing => drawing.points)
+
   @events.filter_map(event => if event.action is :draw(points) { points } else { none })
 }
 
