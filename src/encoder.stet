@@ -1,14 +1,15 @@
 // Turns a lesson into a stream, by deciding what the link carries next. Strokes and erasures go as
 // soon as they can, and refinements only get slots that would otherwise be idle.
 import ./backlog { Backlog, Flaw }
-import ./geometry { Mark, Points }
-import ./lesson { Event, Lesson, StrokeId }
+import ./geometry { Mark, Point, Points }
+import ./lesson { Event, Lesson, StrokeId, board_after }
 import ./link { Allowance, Slot }
 import ./message { Message, Step }
 import ./outline { Gap }
 import ./playback
 import ./rules
 import ./sender { Sender }
+import ./sketch { Sketch, replay }
 import ./transcript { Transcript }
 
 pub data Encoded {
@@ -22,6 +23,7 @@ type Encoder {
   sender: Sender,
   allowance: Allowance,
   delivered: ProofOnly<List<Event>> = proof_only([]),
+  pupil: ProofOnly<List<Sketch>> = proof_only([]),
   originals: List<Points> = [],  // The strokes that have been sent, by id.
 
   // Every gap on the pupil's board. An erased stroke's gaps stay until they reach the front.
@@ -29,11 +31,42 @@ type Encoder {
 }
   claim @sender.sent.allowance == @allowance and rules.tells(@sender.sent, @delivered)
   claim every message in @sender.sent.messages { message is not :end }
+  claim replay(@sender.sent.messages) == @pupil
+    and rules.is_part_of(@pupil, board_after(@delivered))
+  claim @originals == board_after(@delivered).map(drawing => drawing.points)
+  claim @sender.is_on_board.size == @pupil.size
+    and every id, stroke in @pupil { @sender.is_on_board[id] != stroke.is_erased }
+  claim is_backlog_of(@backlog, @pupil, @originals)
+
+// True if the gaps run between points that have arrived, and hold each missing point once.
+spec fn is_backlog_of(backlog: Backlog, pupil: [Sketch], originals: [Points]) -> Bool {
+  (every flaw in backlog.flaws() { is_anchored(flaw, pupil, originals) }) and every id: StrokeId {
+    every index: Size {
+      (id < pupil.size and pupil[id].is_erased)
+        or backlog.holding(id, index) == Int(is_missing(pupil, id, index))
+    }
+  }
+}
+
+spec fn is_missing(pupil: [Sketch], id: StrokeId, index: Size) -> Bool {
+  id < pupil.size and index < pupil[id].points.size and pupil[id].points[index] is none
+}
+
+spec fn is_anchored(flaw: Flaw, pupil: [Sketch], originals: [Points]) -> Bool {
+  flaw.id < pupil.size
+    and flaw.id < originals.size
+    and flaw.gap.is_measured(originals[flaw.id])
+    and flaw.gap.to < pupil[flaw.id].points.size
+    and pupil[flaw.id].points[flaw.gap.from] is not none
+    and pupil[flaw.id].points[flaw.gap.to] is not none
+}
 
 pub fn encode(lesson: Lesson, allowance: Allowance) -> Encoded {
   claim restores(result.stream, lesson)
   claim result.stream == result.sent.bytes() and result.sent.allowance == allowance
   claim rules.tells(result.sent, lesson.events)
+  claim result.sent.is_playable()
+  claim replay(result.sent.messages) is some(pupil) and rules.is_complete(pupil)
   claim result.rough_by == rules.rough_by(result.sent)
 
   var encoder = Encoder { sender: Sender(allowance), allowance, backlog: Backlog() }
@@ -74,6 +107,7 @@ fn restores(stream: [u8], lesson: Lesson) -> Bool {
 // Sends a stroke's rough shape or an erasure, as soon as it's due and the link is free.
 fn Encoder.deliver(edit self, event: Event) {
   proved require @sender.slot == rules.rough_by(@sender.sent)
+  proved require lesson.can_follow(@delivered, event)
   claim @sender.slot == rules.rough_by(@sender.sent)
   claim @delivered == old @delivered + [event] and @allowance == old @allowance
 
@@ -84,10 +118,16 @@ fn Encoder.deliver(edit self, event: Event) {
       id = @originals.size
       main_points = outline.main_points(points)
       @sender.send(rough_shape(points, main_points))
+      @pupil =
+        proof_only(@pupil + [Sketch { points: only_at(points, main_points), is_erased: false }])
       @originals.push(points)
       @backlog.add_gaps(id, points, main_points)
     }
-    :erase(id) => @sender.send(:erase(@sender.age_of(id)))
+    :erase(id) => {
+      @sender.send(:erase(@sender.age_of(id)))
+      @pupil =
+        proof_only(@pupil.with_item_at(id, Sketch { points: @pupil[id].points, is_erased: true }))
+    }
   }
 }
 
@@ -106,6 +146,7 @@ fn Encoder.refine(edit self, due: Slot?) {
   claim old @sender.slot <= @sender.slot
   claim if due is some(slot) { @sender.slot <= max(old @sender.slot, slot) }
   claim only_polished(old self, self)
+  claim due is not none or rules.is_complete(@pupil)
 
   while @backlog.worst() is some(worst) {
     invariant only_polished(old self, self)
@@ -116,13 +157,31 @@ fn Encoder.refine(edit self, due: Slot?) {
       continue
     }
 
+    prove sketch.is_gap(@pupil[id].points, gap.from, gap.to)
     next: Message = :refine(@sender.age_of(id), gap.furthest, correction(@originals[id], gap))
     if due is some(slot) and not @sender.has_room(next, slot) { return }
 
-    @sender.send(next)
-    @backlog.remove_worst()
-    @backlog.add_gaps(id, @originals[id], [gap.from, gap.furthest, gap.to])
+    @send_worst(worst, next)
   }
+}
+
+// Sends the refinement of the gap at the front of the backlog, which splits it in two.
+fn Encoder.send_worst(edit self, worst: Flaw, next: Message) {
+  proved require @backlog.flaws().first() == worst
+  proved require worst.id < @sender.is_on_board.size and @sender.is_on_board[worst.id]
+  proved require next is :refine(age, index, offset)
+    and age + worst.id + 1 == @originals.size
+    and index == worst.gap.furthest
+    and sketch.refined_point(@pupil[worst.id].points, index, offset) == @originals[worst.id][index]
+  claim only_polished(old self, self)
+  claim @sender.slot == old @sender.slot + message.message_bytes(next).size
+
+  Flaw { id, gap } = worst
+  @sender.send(next)
+  spec points = @pupil[id].points.with_item_at(gap.furthest, some(@originals[id][gap.furthest]))
+  @pupil = proof_only(@pupil.with_item_at(id, Sketch { points, is_erased: false }))
+  @backlog.remove_worst()
+  @backlog.add_gaps(id, @originals[id], [gap.from, gap.furthest, gap.to])
 }
 
 spec fn only_polished(before: Encoder, now: Encoder) -> Bool {
@@ -131,18 +190,46 @@ spec fn only_polished(before: Encoder, now: Encoder) -> Bool {
     and rules.rough_by(now.sender.sent) == rules.rough_by(before.sender.sent)
 }
 
+// Returns a stroke with only some of its points.
+spec fn only_at(points: [Point], sent: [Size]) -> List<Point?> {
+  claim result.size == points.size
+  claim every index, point in result {
+    point == if sent.any(at => at == index) { some(points[index]) } else { none }
+  }
+
+  range_list(0, points.size)
+    .map(index => if sent.any(at => at == index) { some(points[index]) } else { none })
+}
+
 fn rough_shape(points: Points, main_points: [Size]) -> Message {
+  proved require outline.spans(main_points, points.size)
+
+  // The pupil gets each main point at its own index, and no others.
+  claim result is :stroke(first, moves)
+    and sketch.rough_points(first, moves) == only_at(points, main_points)
+
+  start = geometry.offset(geometry.origin, points[0])
   var steps = List<Step>()
   for i in 1..main_points.size {
+    invariant sketch.rough_points(start, steps)
+      == only_at(points, main_points)[..main_points[i - 1] + 1]
+
     (from, to) = (main_points[i - 1], main_points[i])
     steps.push(Step { skipped: to - from - 1, offset: geometry.offset(points[from], points[to]) })
   }
 
-  :stroke(geometry.offset(geometry.origin, points[0]), steps)
+  :stroke(start, steps)
 }
 
 // Returns the move from where the pupil would guess that a gap's furthest point is to where it is.
 fn correction(points: Points, gap: Gap) -> geometry.Offset {
+  // A pupil who has the gap's ends, and nothing between them, gets the teacher's own point.
+  claim every arrived: List<Point?> {
+    if rules.is_drawn_from(arrived, points) and sketch.is_gap(arrived, gap.from, gap.to) {
+      sketch.refined_point(arrived, gap.furthest, result) == points[gap.furthest]
+    }
+  }
+
   before = Mark { index: gap.from, point: points[gap.from] }
   after = Mark { index: gap.to, point: points[gap.to] }
   geometry.offset(geometry.predict(before, after, gap.furthest), points[gap.furthest])

@@ -1,18 +1,44 @@
 // The rules of NOTES.md, as claims that run from a lesson to what a pupil sees.
-import ./lesson { Event }
+import ./geometry { Point }
+import ./lesson { Drawing, Event, board_after }
 import ./message { Message }
+import ./sketch { Sketch, replay }
 import ./transcript { Transcript }
 
-// True if a stream has a stroke or an erasure for each of the teacher's events, in the same order.
+// True if a stream has a stroke or an erasure for each of the teacher's events, in the same order,
+// and after every message the pupil's board is part of the teacher's.
 pub spec fn tells(sent: Transcript, events: [Event]) -> Bool {
   decreases sent.messages.size
 
   last = sent.messages.last() else return events.is_empty()
+  pupil = replay(sent.messages) else return false
+  if not is_part_of(pupil, board_after(events)) { return false }
+
   earlier = sent.first(sent.messages.size - 1)
   if not is_event(last) { return tells(earlier, events) }
 
   event = events.last() else return false
   tells(earlier, events[..events.size - 1]) and is_on_time(earlier, event)
+}
+
+// True if the pupil has just the teacher's strokes and erasures, and each point that has arrived is
+// the teacher's own, at its own index.
+pub spec fn is_part_of(pupil: [Sketch], teacher: [Drawing]) -> Bool {
+  pupil.size == teacher.size and every id, sketch in pupil {
+    sketch.is_erased == teacher[id].is_erased and is_drawn_from(sketch.points, teacher[id].points)
+  }
+}
+
+pub spec fn is_drawn_from(arrived: [Point?], original: [Point]) -> Bool {
+  arrived.size == original.size
+    and every index, point in arrived { point is none or point == original[index] }
+}
+
+// True if no point of a surviving stroke is missing.
+pub spec fn is_complete(pupil: [Sketch]) -> Bool {
+  every sketch in pupil {
+    sketch.is_erased or every point in sketch.points { point is not none }
+  }
 }
 
 pub spec fn is_event(message: Message) -> Bool { message is :stroke(_, _) | :erase(_) }

@@ -64,6 +64,14 @@ pub spec fn refined_point(points: [Point?], index: Size, correction: Offset) -> 
   geometry.moved(guess, correction)
 }
 
+// True if the points at `from` and `to` have arrived, and none between them has.
+pub spec fn is_gap(points: [Point?], from: Int, to: Int) -> Bool {
+  0 <= from < to < points.size
+    and points[from] is not none
+    and points[to] is not none
+    and every index in from + 1..to { points[index] is none }
+}
+
 // Returns -1 if no point before `index` has arrived.
 pub spec fn last_before(points: [Point?], index: Int) -> Int {
   require 0 <= index <= points.size
