@@ -1,7 +1,7 @@
 // The pupil's board, which is built from the messages that have arrived and from nothing else.
 must only panic explicitly
 
-import sorted { SortedMap }
+import sorted { Entry, SortedMap }
 import ./geometry { Mark, Offset, Point }
 import ./lesson { StrokeId }
 import ./message { Age, Message, Step }
@@ -42,7 +42,32 @@ pub fn Stroke.marks(self) -> List<Mark> {
   @arrived.iter().map((index, point) => Mark { index, point })
 }
 
-pub fn Stroke.points(self) -> List<Point> { @arrived.values() }
+pub fn Stroke.points(self) -> List<Point> {
+  claim result == sketch.in_order(@by_index())
+
+  proof @arrived.is_ascending_when_valid()
+  proof lists_in_order(@arrived.entries(), @by_index())
+  @arrived.values()
+}
+
+proof fn lists_in_order(entries: [Entry<Size, Point>], points: [Point?]) {
+  require every j in 0..entries.size {
+    every i in 0..j { entries[i].key < entries[j].key }
+  }
+
+  require every entry in entries { entry.key < points.size and points[entry.key] == entry.value }
+  require every index, point in points {
+    point is none or any entry in entries { entry.key == index }
+  }
+
+  claim entries.map(entry => entry.value) == sketch.in_order(points)
+  decreases points.size
+
+  if points.last() is some(last) {
+    spec kept = if last is none { entries.size } else { entries.size - 1 }
+    lists_in_order(entries[..kept], points[..points.size - 1])
+  }
+}
 
 pub fn Board.new() -> Board { Board {} }
 

@@ -6,7 +6,6 @@ import ./lesson { Event, Lesson, StrokeId, board_after }
 import ./link { Allowance, Slot }
 import ./message { Message, Step }
 import ./outline { Gap }
-import ./playback
 import ./rules
 import ./sender { Sender }
 import ./sketch { Sketch, replay }
@@ -62,7 +61,6 @@ spec fn is_anchored(flaw: Flaw, pupil: [Sketch], originals: [Points]) -> Bool {
 }
 
 pub fn encode(lesson: Lesson, allowance: Allowance) -> Encoded {
-  claim restores(result.stream, lesson)
   claim result.stream == result.sent.bytes() and result.sent.allowance == allowance
   claim rules.tells(result.sent, lesson.events)
   claim result.sent.is_playable()
@@ -84,24 +82,7 @@ pub fn encode(lesson: Lesson, allowance: Allowance) -> Encoded {
   exact_by = sender.slot
   sender.send(:end)
 
-  stream = sender.bytes
-  if not restores(stream, lesson) { panic("the stream doesn't decode to the lesson") }
-  Encoded { stream, rough_by, exact_by, sent: sender.sent }
-}
-
-// Returns true if a pupil who gets all of `stream` has just the lesson's surviving strokes, each
-// with exactly its original points.
-fn restores(stream: [u8], lesson: Lesson) -> Bool {
-  pupil = playback.play(stream, none) catch _ { return false }
-  originals = lesson.strokes()
-  if pupil.is_cut_short or pupil.board.strokes.size != originals.size { return false }
-
-  for id, stroke in pupil.board.strokes {
-    if stroke.is_erased == lesson.is_on_board[id] { return false }
-    if not stroke.is_erased and stroke.points() != originals[id] { return false }
-  }
-
-  true
+  Encoded { stream: sender.bytes, rough_by, exact_by, sent: sender.sent }
 }
 
 // Sends a stroke's rough shape or an erasure, as soon as it's due and the link is free.

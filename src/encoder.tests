@@ -1,4 +1,5 @@
 import ./lesson { Seconds }
+import ./playback
 
 fn encode_text(text: Str, allowance: Allowance) -> List<u8> {
   encode(lesson.parse(text), allowance).stream
@@ -66,15 +67,4 @@ test "any strokes come back exactly" (strokes: List<Points>, allowance: Allowanc
   lines = strokes.map(points => points.map(point => point.text()).join(" "))
   text = lines.map(line => "0 stroke {line}").join("\n")
   expect seen(encode_text(text, allowance), none) == lines
-}
-
-test "the encoder's last check refuses a stream of some other lesson" {
-  text = "0 stroke 0,0 1,1 2,2\n0 stroke 5,5\n"
-  stream = encode_text(text, 10)
-  expect restores(stream, lesson.parse(text))
-  expect not restores(stream[..stream.size - 1], lesson.parse(text))
-  expect not restores("junk", lesson.parse(text))
-  for other in [text + "1 erase 2", text + "1 stroke 1,1", text.replace("1,1", "1,2")] {
-    expect not restores(stream, lesson.parse(other))
-  }
 }

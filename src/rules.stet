@@ -1,9 +1,42 @@
 // The rules of NOTES.md, as claims that run from a lesson to what a pupil sees.
+import ./encoder
 import ./geometry { Point }
-import ./lesson { Drawing, Event, board_after }
+import ./lesson { Drawing, Event, Lesson, board_after }
+import ./link { Allowance }
 import ./message { Message }
+import ./playback
 import ./sketch { Sketch, replay }
 import ./transcript { Transcript }
+
+// Rule 3. Once everything has arrived, the pupil has each surviving stroke and no others, with
+// exactly the points that the teacher drew.
+pub fn ends_exactly(lesson: Lesson, allowance: Allowance) -> Bool {
+  claim succeeds and result
+
+  encoded = encoder.encode(lesson, allowance)
+  pupil = playback.play(encoded.stream, none)
+  originals = lesson.strokes()
+  if pupil.is_cut_short or pupil.board.strokes.size != originals.size { return false }
+
+  for id, stroke in pupil.board.strokes {
+    if stroke.is_erased == lesson.is_on_board[id] { return false }
+    if stroke.is_erased { continue }
+
+    proof has_every_point(stroke.by_index(), originals[id])
+    if stroke.points() != originals[id] { return false }
+  }
+
+  true
+}
+
+proof fn has_every_point(arrived: [Point?], original: [Point]) {
+  require is_drawn_from(arrived, original) and every point in arrived { point is not none }
+  claim sketch.in_order(arrived) == original
+
+  if arrived.size > 0 {
+    has_every_point(arrived[..arrived.size - 1], original[..original.size - 1])
+  }
+}
 
 // True if a stream has a stroke or an erasure for each of the teacher's events, in the same order,
 // and after every message the pupil's board is part of the teacher's.

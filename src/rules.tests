@@ -187,6 +187,7 @@ fn watch(take deeds: List<Timed>, rate: Allowance) -> Run {
     }
   }
 
+  expect ends_exactly(recorded, rate)
   expect delivered == deeds.size and worst.all(miss => miss is none)
   expect encoded.rough_by == free_without_refinements
   expect busy_slots.size == encoded.stream.size

@@ -6,6 +6,12 @@ import ./message { Message, Step }
 // A stroke as the pupil has it, with none for each point that hasn't arrived.
 pub spec data Sketch { points: List<Point?>, is_erased: Bool }
 
+// The points that have arrived, which are the ones that are listed and drawn.
+pub spec fn in_order(points: [Point?]) -> List<Point> {
+  last = points.last() else return []
+  in_order(points[..points.size - 1]) + if last is some(point) { [point] } else { [] }
+}
+
 // Returns none if the decoder refuses one of the messages.
 pub spec fn replay(messages: [Message]) -> List<Sketch>? {
   last = messages.last() else return some([])
