@@ -92,6 +92,11 @@ fn Encoder.deliver(edit self, event: Event) {
   claim @sender.slot == rules.rough_by(@sender.sent)
   claim @delivered == old @delivered + [event] and @allowance == old @allowance
 
+  // A new stroke arrives as its main points, and no others.
+  claim if event.action is :draw(points) {
+    @pupil.last() is some(stroke) and stroke.points == only_at(points, outline.main_points(points))
+  }
+
   @fill_until(link.first_slot_from(event.time, @allowance))
   @delivered = proof_only(@delivered + [event])
   match event.action {

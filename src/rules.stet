@@ -1,7 +1,7 @@
 // The rules of NOTES.md, as claims that run from a lesson to what a pupil sees.
 import ./encoder
 import ./geometry { Point }
-import ./lesson { Drawing, Event, Lesson, board_after }
+import ./lesson { Drawing, Event, Lesson, Seconds, board_after }
 import ./link { Allowance }
 import ./message { Message }
 import ./playback
@@ -35,6 +35,50 @@ proof fn has_every_point(arrived: [Point?], original: [Point]) {
 
   if arrived.size > 0 {
     has_every_point(arrived[..arrived.size - 1], original[..original.size - 1])
+  }
+}
+
+// Rules 2, 4 and 6. At any moment, the pupil has part of the teacher's board as it was after the
+// events that have arrived, and the teacher made each of those before that moment.
+pub fn is_never_wrong(lesson: Lesson, allowance: Allowance, moment: Seconds) -> ProofOnly<Bool> {
+  claim succeeds and result
+
+  encoded = encoder.encode(lesson, allowance)
+  pupil = playback.play(encoded.stream, moment)
+  spec arrived = encoded.sent.first(encoded.sent.count_at(moment))
+  spec seen = arrived.messages.count(is_event)
+  proof tells_so_far(encoded.sent, lesson.events, arrived.messages.size)
+  proof is_never_early(arrived, lesson.events[..seen])
+  proof_only(
+    is_part_of(pupil.board.sketches(), board_after(lesson.events[..seen]))
+      and every event in lesson.events[..seen] { event.time < moment }
+  )
+}
+
+proof fn tells_so_far(sent: Transcript, events: [Event], count: Int) {
+  require tells(sent, events) and 0 <= count <= sent.messages.size
+
+  spec seen = sent.messages[..count].count(is_event)
+  claim seen <= events.size and tells(sent.first(count), events[..seen])
+  claim count < sent.messages.size or seen == events.size
+
+  decreases sent.messages.size
+
+  if sent.messages.last() is some(last) {
+    spec earlier = sent.first(sent.messages.size - 1)
+    spec told = if is_event(last) { events[..events.size - 1] } else { events }
+    tells_so_far(earlier, told, min(count, earlier.messages.size))
+  }
+}
+
+proof fn is_never_early(sent: Transcript, events: [Event]) {
+  require tells(sent, events)
+  claim every event in events { event.time.units * sent.allowance < 1000 * sent.slots() }
+  decreases sent.messages.size
+
+  if sent.messages.last() is some(last) {
+    spec told = if is_event(last) { events[..events.size - 1] } else { events }
+    is_never_early(sent.first(sent.messages.size - 1), told)
   }
 }
 
