@@ -2,7 +2,7 @@
 // soon as they can, and refinements only get slots that would otherwise be idle.
 import ./backlog { Backlog, Flaw }
 import ./geometry { Mark, Point, Points }
-import ./lesson { Event, Lesson, StrokeId, board_after }
+import ./lesson { Drawing, Event, Lesson, StrokeId, board_after }
 import ./link { Allowance, Slot }
 import ./message { Message, Step }
 import ./outline { Gap }
@@ -143,7 +143,7 @@ fn Encoder.refine(edit self, due: Slot?) {
       continue
     }
 
-    prove sketch.is_gap(@pupil[id].points, gap.from, gap.to)
+    proof worst_is_furthest(@backlog, @pupil, board_after(@delivered), @originals, worst)
     next: Message = :refine(@sender.age_of(id), gap.furthest, correction(@originals[id], gap))
     if due is some(slot) and not @sender.has_room(next, slot) { return }
 
@@ -154,6 +154,7 @@ fn Encoder.refine(edit self, due: Slot?) {
 // Sends the refinement of the gap at the front of the backlog, which splits it in two.
 fn Encoder.send_worst(edit self, worst: Flaw, next: Message) {
   proved require @backlog.flaws().first() == worst
+  proved require rules.is_furthest(@pupil, board_after(@delivered), worst.id, worst.gap.furthest)
   proved require worst.id < @sender.is_on_board.size and @sender.is_on_board[worst.id]
   proved require next is :refine(age, index, offset)
     and age + worst.id + 1 == @originals.size
@@ -168,6 +169,40 @@ fn Encoder.send_worst(edit self, worst: Flaw, next: Message) {
   @pupil = proof_only(@pupil.with_item_at(id, Sketch { points, is_erased: false }))
   @backlog.remove_worst()
   @backlog.add_gaps(id, @originals[id], [gap.from, gap.furthest, gap.to])
+}
+
+proof fn worst_is_furthest(
+  backlog: Backlog,
+  pupil: [Sketch],
+  teacher: [Drawing],
+  originals: [Points],
+  worst: Flaw,
+) {
+  require is_backlog_of(backlog, pupil, originals) and rules.is_part_of(pupil, teacher)
+  require originals == teacher.map(drawing => drawing.points)
+  require backlog.flaws().has(worst) and not pupil[worst.id].is_erased
+  require every flaw in backlog.flaws() { flaw.gap.error <= worst.gap.error }
+  claim sketch.is_gap(pupil[worst.id].points, worst.gap.from, worst.gap.to)
+  claim rules.is_furthest(pupil, teacher, worst.id, worst.gap.furthest)
+
+  prove every flaw in backlog.flaws() {
+    pupil[flaw.id].is_erased or sketch.is_gap(pupil[flaw.id].points, flaw.gap.from, flaw.gap.to)
+  }
+
+  prove rules.error_of(pupil, teacher, worst.id, worst.gap.furthest) == worst.gap.error
+  prove every id in 0..pupil.size {
+    every index in 0..pupil[id].points.size {
+      if rules.error_of(pupil, teacher, id, index) is some(error) { error <= worst.gap.error }
+    }
+  } by {
+    if rules.error_of(pupil, teacher, id, index) is not none {
+      prove backlog.holding(id, index) == 1
+      if backlog.flaws().first_where(flaw => flaw.covers(id, index)) is some(flaw) {
+        prove sketch.last_before(pupil[id].points, index) == flaw.gap.from
+        prove sketch.first_after(pupil[id].points, index) == flaw.gap.to
+      }
+    }
+  }
 }
 
 spec fn only_polished(before: Encoder, now: Encoder) -> Bool {

@@ -1,9 +1,10 @@
 // The rules of NOTES.md, as claims that run from a lesson to what a pupil sees.
 import ./encoder
-import ./geometry { Point }
+import ./geometry { Distance, Point }
 import ./lesson { Drawing, Event, Lesson, Seconds, board_after }
 import ./link { Allowance }
 import ./message { Message }
+import ./outline
 import ./playback
 import ./sketch { Sketch, replay }
 import ./transcript { Transcript }
@@ -92,6 +93,11 @@ pub spec fn tells(sent: Transcript, events: [Event]) -> Bool {
   if not is_part_of(pupil, board_after(events)) { return false }
 
   earlier = sent.first(sent.messages.size - 1)
+  if last is :refine(age, index, _) {
+    before = replay(earlier.messages) else return false
+    if not is_furthest(before, board_after(events), before.size - 1 - age, index) { return false }
+  }
+
   if not is_event(last) { return tells(earlier, events) }
 
   event = events.last() else return false
@@ -109,6 +115,29 @@ pub spec fn is_part_of(pupil: [Sketch], teacher: [Drawing]) -> Bool {
 pub spec fn is_drawn_from(arrived: [Point?], original: [Point]) -> Bool {
   arrived.size == original.size
     and every index, point in arrived { point is none or point == original[index] }
+}
+
+// Rule 5. True if a point is missing from the pupil's board, and none is further from it.
+pub spec fn is_furthest(pupil: [Sketch], teacher: [Drawing], id: Int, index: Int) -> Bool {
+  worst = error_of(pupil, teacher, id, index) else return false
+  every other in 0..pupil.size {
+    every at in 0..pupil[other].points.size {
+      if error_of(pupil, teacher, other, at) is some(error) { error <= worst } else { true }
+    }
+  }
+}
+
+// How far a missing point is from the line that stands in for it. It's none for any other point.
+pub spec fn error_of(pupil: [Sketch], teacher: [Drawing], id: Int, index: Int) -> Distance? {
+  arrived = (try pupil.get(id)).points
+  original = (try teacher.get(id)).points
+  if pupil[id].is_erased or not 0 <= index < arrived.size or arrived[index] is not none {
+    return none
+  }
+
+  (from, to) = (sketch.last_before(arrived, index), sketch.first_after(arrived, index))
+  if from < 0 or to >= original.size { return none }
+  outline.error_at(original, from, index, to)
 }
 
 // True if no point of a surviving stroke is missing.
