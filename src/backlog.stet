@@ -26,6 +26,12 @@ pub spec fn Backlog.holding(self, id: StrokeId, index: Size) -> Int {
   @flaws().count(flaw => flaw.covers(id, index))
 }
 
+pub spec fn Backlog.point_count(self) -> Int {
+  claim result >= 0
+
+  @flaws().sum(flaw => flaw.gap.width())
+}
+
 pub fn Backlog.new() -> Backlog {
   claim result.flaws().is_empty()
 
@@ -44,6 +50,7 @@ pub fn Backlog.worst(self) -> Flaw? {
 
 pub fn Backlog.remove_worst(edit self) {
   proved require not @flaws().is_empty()
+  claim @point_count() == (old self).point_count() - (old self).flaws()[0].gap.width()
   claim every flaw in @flaws() { (old self).flaws().has(flaw) }
   claim every id: StrokeId {
     every index: Size {
@@ -57,7 +64,8 @@ pub fn Backlog.remove_worst(edit self) {
 
 // Adds the gaps between some points of a stroke, whose indexes are `sent`.
 pub fn Backlog.add_gaps(edit self, id: StrokeId, points: [Point], sent: [Size]) {
-  proved require sent.size > 0 and outline.is_rising(sent)
+  proved require sent.size > 0 and outline.is_rising(sent) and sent[sent.size - 1] < points.size
+  claim @point_count() == (old self).point_count() + outline.skipped_count(sent)
   claim every flaw in @flaws() {
     (old self).flaws().has(flaw) or flaw.id == id and flaw.gap.is_between(points, sent)
   }
@@ -72,6 +80,8 @@ pub fn Backlog.add_gaps(edit self, id: StrokeId, points: [Point], sent: [Size]) 
   gaps = outline.gaps(points, sent)
   for done, gap in gaps {
     invariant is_heap(@heap.items(), is_worse)
+    invariant @heap.items().sum(flaw => flaw.gap.width())
+      == (old self).point_count() + gaps[..done].sum(added => added.width())
     invariant every flaw in @heap.items() {
       (old self).flaws().has(flaw) or flaw.id == id and flaw.gap.is_between(points, sent)
     }

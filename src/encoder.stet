@@ -61,6 +61,8 @@ spec fn is_anchored(flaw: Flaw, pupil: [Sketch], originals: [Points]) -> Bool {
 }
 
 pub fn encode(lesson: Lesson, allowance: Allowance) -> Encoded {
+  claim never panics
+  claim terminates
   claim result.stream == result.sent.bytes() and result.sent.allowance == allowance
   claim rules.tells(result.sent, lesson.events)
   claim result.sent.is_playable()
@@ -136,6 +138,7 @@ fn Encoder.refine(edit self, due: Slot?) {
 
   while @backlog.worst() is some(worst) {
     invariant only_polished(old self, self)
+    decreases @backlog.point_count()
 
     Flaw { id, gap } = worst
     if not @sender.is_on_board[id] {
@@ -162,6 +165,7 @@ fn Encoder.send_worst(edit self, worst: Flaw, next: Message) {
     and sketch.refined_point(@pupil[worst.id].points, index, offset) == @originals[worst.id][index]
   claim only_polished(old self, self)
   claim @sender.slot == old @sender.slot + message.message_bytes(next).size
+  claim @backlog.point_count() < (old self).backlog.point_count()
 
   Flaw { id, gap } = worst
   @sender.send(next)
@@ -244,6 +248,9 @@ fn rough_shape(points: Points, main_points: [Size]) -> Message {
 
 // Returns the move from where the pupil would guess that a gap's furthest point is to where it is.
 fn correction(points: Points, gap: Gap) -> geometry.Offset {
+  proved require gap.to < points.size
+  claim never panics
+
   // A pupil who has the gap's ends, and nothing between them, gets the teacher's own point.
   claim every arrived: List<Point?> {
     if rules.is_drawn_from(arrived, points) and sketch.is_gap(arrived, gap.from, gap.to) {

@@ -57,7 +57,7 @@ pub type Distance = Decimal(2)
 // rounds up, so that a small error isn't reported as none.
 pub inline fn distance_to_segment(point: Point, start: Point, end: Point) -> Distance {
   claim never panics
-  claim result >= 0
+  claim 0 <= result.units <= 1 << 50
 
   estimate = estimate_hundredths(point, start, end)
   least = (estimate - estimate_margin).ceil()
@@ -74,6 +74,8 @@ pub inline fn distance_to_segment(point: Point, start: Point, end: Point) -> Dis
 const estimate_margin = 0.002
 
 inline fn estimate_hundredths(point: Point, start: Point, end: Point) -> F64 {
+  claim 0 <= result <= 1e15
+
   (x, y) = vector(start, point)
   (along_x, along_y) = vector(start, end)
   length_squared = along_x * along_x + along_y * along_y

@@ -13,6 +13,8 @@ const min_tolerance: Distance = 1
 // A run of unsent points. `from` and `to` are the indexes of the sent points on either side.
 pub data Gap { from: Size, furthest: Size, to: Size, error: Distance } where from < furthest < to
 
+pub spec fn Gap.width(self) -> Int { @to - @from - 1 }
+
 pub spec fn Gap.covers(self, index: Int) -> Bool { @from < index < @to }
 
 // True if the gap's error is that of its furthest point, and no point in it is further.
@@ -82,6 +84,10 @@ pub spec fn is_skipped(sent: [Size], index: Size) -> Bool {
   sent.size > 0 and sent[0] < index < sent[sent.size - 1] and not sent.has(index)
 }
 
+pub spec fn skipped_count(sent: [Size]) -> Int {
+  (sent.last() else 0) - (sent.first() else 0) + 1 - sent.size
+}
+
 spec fn has_every_gap(found: [Gap], sent: [Size], count: Int) -> Bool {
   require count <= sent.size
 
@@ -92,7 +98,8 @@ spec fn has_every_gap(found: [Gap], sent: [Size], count: Int) -> Bool {
 
 // Returns the gaps that remain once the points at `sent`, which is in rising order, have been sent.
 pub fn gaps(points: [Point], sent: [Size]) -> List<Gap> {
-  proved require sent.size > 0 and is_rising(sent)
+  proved require sent.size > 0 and is_rising(sent) and sent[sent.size - 1] < points.size
+  claim never panics
   claim every gap in result { gap.is_between(points, sent) }
 
   // Each unsent point is in one gap, and no other point is in any.
@@ -101,10 +108,12 @@ pub fn gaps(points: [Point], sent: [Size]) -> List<Gap> {
   }
 
   claim has_every_gap(result, sent, sent.size)
+  claim result.sum(gap => gap.width()) == skipped_count(sent)
 
   var found = List<Gap>()
   for i in 1..sent.size {
     invariant has_every_gap(found, sent, i)
+    invariant found.sum(gap => gap.width()) == skipped_count(sent[..i])
     invariant every gap in found { gap.is_between(points, sent) }
 
     invariant every index: Size {

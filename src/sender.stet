@@ -14,6 +14,9 @@ pub type Sender {
   // The bytes and the count of slots are just those of the messages that have been sent.
   claim @bytes == @sent.bytes() and @slot == @sent.slots()
 
+  // So the count of slots can't overflow.
+  claim @slot <= 1_000_000_000_000_000_000 + @bytes.size
+
   // The stream is never ahead of its allowance, and can't make up for quiet time with a burst.
   claim @bytes.size <= @slot
   claim every method { 0 <= @bytes.size - old @bytes.size <= @slot - old @slot }
@@ -44,6 +47,8 @@ pub fn Sender.send(edit self, next: Message) {
   proved require if next is :refine(age, _, _) {
     age < @is_on_board.size and @is_on_board[@is_on_board.size - 1 - age]
   }
+
+  proved require if next is :erase(age) { age < @is_on_board.size }
 
   claim @sent == (old @sent).followed_by(next)
   claim @bytes == old @bytes + message.encode(next)
