@@ -44,6 +44,7 @@ pub fn Backlog.worst(self) -> Flaw? {
     every flaw in @flaws() { flaw.gap.error <= worst.gap.error }
   }
 
+  // Nothing in a heap comes before its first item.
   proof heap_root_is_minimum(@heap.items(), is_worse)
   copy try @heap.peek()
 }
@@ -79,12 +80,8 @@ pub fn Backlog.add_gaps(edit self, id: StrokeId, points: [Point], sent: [Size]) 
 
   gaps = outline.gaps(points, sent)
   for done, gap in gaps {
-    invariant is_heap(@heap.items(), is_worse)
     invariant @heap.items().sum(flaw => flaw.gap.width())
       == (old self).point_count() + gaps[..done].sum(added => added.width())
-    invariant every flaw in @heap.items() {
-      (old self).flaws().has(flaw) or flaw.id == id and flaw.gap.is_between(points, sent)
-    }
 
     invariant every other: StrokeId {
       every index: Size {

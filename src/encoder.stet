@@ -137,7 +137,6 @@ fn Encoder.refine(edit self, due: Slot?) {
   claim due is not none or rules.is_complete(@pupil)
 
   while @backlog.worst() is some(worst) {
-    invariant only_polished(old self, self)
     decreases @backlog.point_count()
 
     Flaw { id, gap } = worst

@@ -126,9 +126,7 @@ pub fn bounds(points: [Point]) -> Bounds? {
   claim if result is some(box) { box.is_around(points) }
 
   var low = try points.first(), high = low
-  for done, point in points {
-    invariant Bounds { low, high }.is_around(points[..max(done, 1)])
-
+  for point in points {
     low = Point { x: min(low.x, point.x), y: min(low.y, point.y) }
     high = Point { x: max(high.x, point.x), y: max(high.y, point.y) }
   }

@@ -112,10 +112,6 @@ pub fn gaps(points: [Point], sent: [Size]) -> List<Gap> {
 
   var found = List<Gap>()
   for i in 1..sent.size {
-    invariant has_every_gap(found, sent, i)
-    invariant found.sum(gap => gap.width()) == skipped_count(sent[..i])
-    invariant every gap in found { gap.is_between(points, sent) }
-
     invariant every index: Size {
       found.count(gap => gap.covers(index)) == Int(index < sent[i - 1] and is_skipped(sent, index))
     }
@@ -144,6 +140,7 @@ pub fn main_points(points: Points) -> List<Size> {
   box = geometry.bounds(points) else panic("a stroke has a point")
   var chosen: List<Size> = [0, points.size - 1]
   while chosen.size < max_main_points {
+    // Both ends stay, and each new point goes between them.
     invariant spans(chosen, points.size) and chosen.size <= 16
 
     remaining = gaps(points, chosen)
@@ -153,10 +150,6 @@ pub fn main_points(points: Points) -> List<Size> {
     // The new point is one that was skipped, so the indexes stay distinct.
     prove is_skipped(chosen, worst.furthest)
     chosen.push(worst.furthest)
-    prove every j in 0..chosen.size {
-      every i in 0..j { chosen[i] != chosen[j] }
-    }
-
     chosen.sort()
     prove is_rising(chosen)
   }

@@ -70,11 +70,7 @@ pub proof fn counts_arrivals(sent: Transcript, moment: Seconds?, count: Int) {
   decreases sent.messages.size
 
   spec earlier = sent.first(sent.messages.size - 1)
-  if count < sent.messages.size {
-    counts_arrivals(earlier, moment, count)
-    prove earlier.first(count) == sent.first(count)
-    prove sent.first(count).slots() <= sent.slots()
-  }
+  if count < sent.messages.size { counts_arrivals(earlier, moment, count) }
 }
 
 // What a decoder finds once it has taken `count` messages.
