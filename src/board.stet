@@ -50,6 +50,7 @@ pub fn Stroke.points(self) -> List<Point> {
   @arrived.values()
 }
 
+// A map lists its values in the order of their keys.
 proof fn lists_in_order(entries: [Entry<Size, Point>], points: [Point?]) {
   require every j in 0..entries.size {
     every i in 0..j { entries[i].key < entries[j].key }

@@ -1,5 +1,7 @@
 // Turns a lesson into a stream, by deciding what the link carries next. Strokes and erasures go as
 // soon as they can, and refinements only get slots that would otherwise be idle.
+part proofs/encoder
+
 import ./backlog { Backlog, Flaw }
 import ./geometry { Mark, Point, Points }
 import ./lesson { Drawing, Event, Lesson, StrokeId, board_after }
@@ -13,23 +15,28 @@ import ./transcript { Transcript }
 
 pub data Encoded {
   stream: List<u8>,
-  rough_by: Int,  // How many slots it takes for every stroke and erasure to arrive.
-  exact_by: Int,  // How many it takes for every refinement to arrive as well.
-  sent: ProofOnly<Transcript>,
+  rough_by: Int,                // How many slots it takes for every stroke and erasure to arrive.
+  exact_by: Int,                // How many it takes for every refinement to arrive as well.
+  sent: ProofOnly<Transcript>,  // The messages that the stream is made of.
 }
 
 type Encoder {
   sender: Sender,
   allowance: Allowance,
-  delivered: ProofOnly<List<Event>> = proof_only([]),
-  pupil: ProofOnly<List<Sketch>> = proof_only([]),
   originals: List<Points> = [],  // The strokes that have been sent, by id.
 
   // Every gap on the pupil's board. An erased stroke's gaps stay until they reach the front.
   backlog: Backlog,
+
+  // The events that have been sent, and the board that a pupil has made of the stream so far.
+  delivered: ProofOnly<List<Event>> = proof_only([]),
+  pupil: ProofOnly<List<Sketch>> = proof_only([]),
 }
+  // The stream so far keeps the rules.
   claim @sender.sent.allowance == @allowance and rules.tells(@sender.sent, @delivered)
   claim every message in @sender.sent.messages { message is not :end }
+
+  // What the encoder remembers is true of the teacher's board and of the pupil's.
   claim replay(@sender.sent.messages) == @pupil
     and rules.is_part_of(@pupil, board_after(@delivered))
   claim @originals == board_after(@delivered).map(drawing => drawing.points)
@@ -37,32 +44,11 @@ type Encoder {
     and every id, stroke in @pupil { @sender.is_on_board[id] != stroke.is_erased }
   claim is_backlog_of(@backlog, @pupil, @originals)
 
-// True if the gaps run between points that have arrived, and hold each missing point once.
-spec fn is_backlog_of(backlog: Backlog, pupil: [Sketch], originals: [Points]) -> Bool {
-  (every flaw in backlog.flaws() { is_anchored(flaw, pupil, originals) }) and every id: StrokeId {
-    every index: Size {
-      (id < pupil.size and pupil[id].is_erased)
-        or backlog.holding(id, index) == Int(is_missing(pupil, id, index))
-    }
-  }
-}
-
-spec fn is_missing(pupil: [Sketch], id: StrokeId, index: Size) -> Bool {
-  id < pupil.size and index < pupil[id].points.size and pupil[id].points[index] is none
-}
-
-spec fn is_anchored(flaw: Flaw, pupil: [Sketch], originals: [Points]) -> Bool {
-  flaw.id < pupil.size
-    and flaw.id < originals.size
-    and flaw.gap.is_measured(originals[flaw.id])
-    and flaw.gap.to < pupil[flaw.id].points.size
-    and pupil[flaw.id].points[flaw.gap.from] is not none
-    and pupil[flaw.id].points[flaw.gap.to] is not none
-}
-
 pub fn encode(lesson: Lesson, allowance: Allowance) -> Encoded {
   claim never panics
   claim terminates
+
+  // The stream keeps the rules after every message, and at the end nothing is missing.
   claim result.stream == result.sent.bytes() and result.sent.allowance == allowance
   claim rules.tells(result.sent, lesson.events)
   claim result.sent.is_playable()
@@ -172,57 +158,6 @@ fn Encoder.send_worst(edit self, worst: Flaw, next: Message) {
   @pupil = proof_only(@pupil.with_item_at(id, Sketch { points, is_erased: false }))
   @backlog.remove_worst()
   @backlog.add_gaps(id, @originals[id], [gap.from, gap.furthest, gap.to])
-}
-
-proof fn worst_is_furthest(
-  backlog: Backlog,
-  pupil: [Sketch],
-  teacher: [Drawing],
-  originals: [Points],
-  worst: Flaw,
-) {
-  require is_backlog_of(backlog, pupil, originals) and rules.is_part_of(pupil, teacher)
-  require originals == teacher.map(drawing => drawing.points)
-  require backlog.flaws().has(worst) and not pupil[worst.id].is_erased
-  require every flaw in backlog.flaws() { flaw.gap.error <= worst.gap.error }
-  claim sketch.is_gap(pupil[worst.id].points, worst.gap.from, worst.gap.to)
-  claim rules.is_furthest(pupil, teacher, worst.id, worst.gap.furthest)
-
-  prove every flaw in backlog.flaws() {
-    pupil[flaw.id].is_erased or sketch.is_gap(pupil[flaw.id].points, flaw.gap.from, flaw.gap.to)
-  }
-
-  prove rules.error_of(pupil, teacher, worst.id, worst.gap.furthest) == worst.gap.error
-  prove every id in 0..pupil.size {
-    every index in 0..pupil[id].points.size {
-      if rules.error_of(pupil, teacher, id, index) is some(error) { error <= worst.gap.error }
-    }
-  } by {
-    if rules.error_of(pupil, teacher, id, index) is not none {
-      prove backlog.holding(id, index) == 1
-      if backlog.flaws().first_where(flaw => flaw.covers(id, index)) is some(flaw) {
-        prove sketch.last_before(pupil[id].points, index) == flaw.gap.from
-        prove sketch.first_after(pupil[id].points, index) == flaw.gap.to
-      }
-    }
-  }
-}
-
-spec fn only_polished(before: Encoder, now: Encoder) -> Bool {
-  now.allowance == before.allowance
-    and now.delivered == before.delivered
-    and rules.rough_by(now.sender.sent) == rules.rough_by(before.sender.sent)
-}
-
-// Returns a stroke with only some of its points.
-spec fn only_at(points: [Point], sent: [Size]) -> List<Point?> {
-  claim result.size == points.size
-  claim every index, point in result {
-    point == if sent.any(at => at == index) { some(points[index]) } else { none }
-  }
-
-  range_list(0, points.size)
-    .map(index => if sent.any(at => at == index) { some(points[index]) } else { none })
 }
 
 fn rough_shape(points: Points, main_points: [Size]) -> Message {

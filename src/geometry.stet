@@ -69,8 +69,8 @@ pub inline fn distance_to_segment(point: Point, start: Point, end: Point) -> Dis
   Distance.units(hundredths + 1)
 }
 
-// Floats are much faster than wide integers. The estimate is under 2^40, and is off by a few of its
-// 53 bits' last places, so it only leaves a doubt when it's this close to a whole number.
+// Floats are much faster than wide integers. The estimate is under 2^40, so its few roundings move
+// it by less than 0.001, and it only leaves a doubt when it's this close to a whole number.
 const estimate_margin = 0.002
 
 inline fn estimate_hundredths(point: Point, start: Point, end: Point) -> F64 {
@@ -80,6 +80,8 @@ inline fn estimate_hundredths(point: Point, start: Point, end: Point) -> F64 {
   (along_x, along_y) = vector(start, end)
   length_squared = along_x * along_x + along_y * along_y
   progress = x * along_x + y * along_y
+
+  // `progress` is whole, so this tests that it isn't positive, and keeps the divisor above 1.
   if progress < 1 { return 100 * length(x, y) }
   if progress >= length_squared { return 100 * length(x - along_x, y - along_y) }
 

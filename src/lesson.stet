@@ -39,6 +39,7 @@ pub spec fn board_after(events: [Event]) -> List<Drawing> {
   }
 }
 
+// True if each erasure is of a stroke that's on the board.
 pub spec fn is_possible(events: [Event]) -> Bool {
   every i, event in events { can_follow(events[..i], event) }
 }

@@ -80,6 +80,7 @@ pub fn gap_between(points: [Point], from: Size, to: Size) -> Gap? {
   Gap { from, furthest, to, error }
 }
 
+// True if `index` is between the first and last of `sent`, and isn't one of them.
 pub spec fn is_skipped(sent: [Size], index: Size) -> Bool {
   sent.size > 0 and sent[0] < index < sent[sent.size - 1] and not sent.has(index)
 }

@@ -1,4 +1,7 @@
-// The rules of NOTES.md, as claims that run from a lesson to what a pupil sees.
+// The rules of NOTES.md, as claims that run from a lesson to what a pupil sees. The program never
+// calls these functions. They make the calls that the commands do, so as to claim how those end.
+part proofs/rules
+
 import ./encoder
 import ./geometry { Distance, Point }
 import ./lesson { Drawing, Event, Lesson, Seconds, board_after }
@@ -30,15 +33,6 @@ pub fn ends_exactly(lesson: Lesson, allowance: Allowance) -> Bool {
   true
 }
 
-proof fn has_every_point(arrived: [Point?], original: [Point]) {
-  require is_drawn_from(arrived, original) and every point in arrived { point is not none }
-  claim sketch.in_order(arrived) == original
-
-  if arrived.size > 0 {
-    has_every_point(arrived[..arrived.size - 1], original[..original.size - 1])
-  }
-}
-
 // Rules 2, 4 and 6. At any moment, the pupil has part of the teacher's board as it was after the
 // events that have arrived, and the teacher made each of those before that moment.
 pub fn is_never_wrong(lesson: Lesson, allowance: Allowance, moment: Seconds) -> ProofOnly<Bool> {
@@ -56,35 +50,9 @@ pub fn is_never_wrong(lesson: Lesson, allowance: Allowance, moment: Seconds) -> 
   )
 }
 
-proof fn tells_so_far(sent: Transcript, events: [Event], count: Int) {
-  require tells(sent, events) and 0 <= count <= sent.messages.size
-
-  spec seen = sent.messages[..count].count(is_event)
-  claim seen <= events.size and tells(sent.first(count), events[..seen])
-  claim count < sent.messages.size or seen == events.size
-
-  decreases sent.messages.size
-
-  if sent.messages.last() is some(last) {
-    spec earlier = sent.first(sent.messages.size - 1)
-    spec told = if is_event(last) { events[..events.size - 1] } else { events }
-    tells_so_far(earlier, told, min(count, earlier.messages.size))
-  }
-}
-
-proof fn is_never_early(sent: Transcript, events: [Event]) {
-  require tells(sent, events)
-  claim every event in events { event.time.units * sent.allowance < 1000 * sent.slots() }
-  decreases sent.messages.size
-
-  if sent.messages.last() is some(last) {
-    spec told = if is_event(last) { events[..events.size - 1] } else { events }
-    is_never_early(sent.first(sent.messages.size - 1), told)
-  }
-}
-
 // True if a stream has a stroke or an erasure for each of the teacher's events, in the same order,
-// and after every message the pupil's board is part of the teacher's.
+// and on time. After every message the pupil's board is part of the teacher's, and each refinement
+// is of a furthest point.
 pub spec fn tells(sent: Transcript, events: [Event]) -> Bool {
   decreases sent.messages.size
 

@@ -9,7 +9,7 @@ pub type Sender {
   pub readonly bytes: List<u8>,
   pub readonly slot: Int,                     // The first slot that's still free.
   pub readonly is_on_board: List<Bool> = [],  // For each stroke that has been sent.
-  pub readonly sent: ProofOnly<Transcript>,
+  pub readonly sent: ProofOnly<Transcript>,   // Every message so far.
 }
   // The bytes and the count of slots are just those of the messages that have been sent.
   claim @bytes == @sent.bytes() and @slot == @sent.slots()
@@ -48,6 +48,7 @@ pub fn Sender.send(edit self, next: Message) {
     age < @is_on_board.size and @is_on_board[@is_on_board.size - 1 - age]
   }
 
+  // An erasure only refers to a stroke that has been sent.
   proved require if next is :erase(age) { age < @is_on_board.size }
 
   claim @sent == (old @sent).followed_by(next)
