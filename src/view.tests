@@ -1,4 +1,7 @@
+import ./braille
 import ./encoder
+import ./listing
+import ./svg
 
 // At 1 byte a second, the strokes have arrived by 10 s and 16 s. The first is erased by 21 s, when
 // it has had one refinement.
@@ -66,4 +69,26 @@ test "another lesson is refused" {
 test "even a stream that's cut short can't have an erasure that its lesson lacks" {
   other = lesson.parse(text.replace("20 erase 1", ""))
   expect at(sample_stream()[..21], none, other) fails WrongLesson {}
+}
+
+// Returns true if the stream was shown, and false if it was refused.
+fn is_shown(stream: [u8], moment: Seconds?, known: Lesson?) -> Bool {
+  seen = at(stream, moment, known) catch _ { return false }
+  caption = listing.caption(seen)[0]
+  for output in [listing.list(seen), braille.draw(seen, 10), svg.draw(seen)] {
+    expect output.contains(caption)
+  }
+
+  true
+}
+
+test "a stream with any one byte changed is shown or refused, whatever the moment" {
+  var stream = sample_stream()
+  position = each(0..stream.size)
+  for byte in 0..256 {
+    stream[position] = u8(byte)
+    is_valid = is_shown(stream, none, none)
+    expect is_shown(stream, 16, none) == is_valid
+    expect not is_shown(stream, 16, lesson.parse(text)) or is_valid
+  }
 }
