@@ -22,6 +22,7 @@
 ## Other rules that a user would notice
 - A rough shape has a stroke's two ends, and enough of its furthest points to come within a twelfth
   of the diagonal of the box around it, or within one unit if that's more. It has at most 16 points.
+  It's the rounded-up error that has to be within that limit.
 - An erasure has the same priority as a stroke, and removes a whole stroke.
 - A refinement adds one point. Ties go to the earlier stroke, and then to the earlier gap in it,
   and then to the point nearest the gap's middle.

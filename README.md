@@ -47,23 +47,40 @@ Each second is split into one slot for each byte of the allowance. Every byte of
 slot, even its header and the messages that mark idle time. src/message.stet gives the format. It has
 no checksum, so it needs a link that delivers bytes intact and in order.
 
-A lesson of 4 million points encodes in about 5 s and 230 MB. A single huge stroke of an awkward shape
-takes quadratic time: about 6 s for a widening zigzag of 50,000 points.
+A lesson of 4 million points encodes in about 4 s and 150 MB. A single huge stroke of an awkward shape
+takes quadratic time: about 8 s for a widening zigzag of 50,000 points.
 
 ## How sure it is
-**Proved**
-- The encoder never writes more bytes than the slots that it uses, even after a quiet spell, and any
-  one second has just as many slots as the allowance has bytes.
-- Given the slot in which a stroke or an erasure is due, the encoder sends it then, or straight after
-  the ones before it. Refinements never delay it.
-- The encoder only sends a refinement for a stroke that it has sent and hasn't erased. The decoder
-  refuses any other, and no message brings an erased stroke back.
-- Every message reads back as it was written.
+**Proved,** for every lesson and allowance. src/rules.stet has the main claims.
+- Encoding always finishes without crashing, and the decoder accepts the stream.
+- Once everything has arrived, the pupil has just the surviving strokes, each with exactly its
+  original points.
+- At any moment before that, the pupil has the teacher's first strokes and erasures, none of them
+  before it was made. Each point that has arrived is the teacher's own, in its own place in its stroke.
+- No message has more bytes than the slots that it takes, even after a quiet spell, and any one
+  second has just as many slots as the allowance has bytes. Both ends of the link count the same
+  slots, and the pupil's board is made of just the messages whose slots have ended.
+- Each stroke and erasure starts in the first slot from its time in the lesson, or else straight after
+  the one before it or the header. Refinements never delay it.
+- A refinement only refers to a stroke that has been sent and hasn't been erased. The decoder refuses
+  any other, and no message brings an erased stroke back.
+- Each refinement adds a point that's as far from the pupil's board as any that's missing.
+- A rough shape has its stroke's ends and at most 16 points. If it has fewer, it's within a twelfth of
+  the stroke's diagonal or one unit.
+- Every message reads back as it was written. No bytes, however damaged, can crash or hang the
+  building of a board from a stream.
 
-**Checked on every run:** before `encode` saves a stream, it decodes it, and stops unless the board
-has just the surviving strokes, each with exactly its original points.
+**Where the proofs stop**
+- They run from a lesson that has been read to the points on the pupil's board. Reading the lesson's
+  text, choosing what to list or draw from that board, and the command line are only tested.
+- "As far" and "within" go by the program's own measure of distance. That it's the true distance,
+  rounded up to a hundredth, is only tested, against exact arithmetic across the whole board.
+- They suppose that memory doesn't run out.
 
-**Only tested,** mostly against an independent model on generated lessons: that events keep their
-order and times from the lesson to the decoder, that spare bytes go to the furthest point and aren't
-left idle, the choice of main points, the reported errors, reading lessons, the pictures, and that a
-damaged stream doesn't crash the commands.
+**Only tested,** mostly against an independent model, on generated lessons of up to 150 events and 300
+points a stroke, at any allowance: the order of ties, that slots are only left idle when the next
+refinement doesn't fit, that a rough shape is made of furthest points and has none to spare, the
+errors and counts that are reported, what a stream that's cut short shows, the pictures, that damage
+is reported, and that it doesn't crash the listing or the pictures.
+
+None of the proved rules rests on a check at run time.
