@@ -46,6 +46,14 @@ test "encode says what's wrong, and writes nothing" with scenarios {
   })
 }
 
+test "encode doesn't write over a lesson that it reads from standard input" with scenarios {
+  with_tool(() => {
+    expect run_command("encode - -a 10 -o lesson", input: sample)
+      == failure(2, "--out is the lesson itself")
+    expect read_file("lesson") == sample
+  })
+}
+
 test "whatever fails, the stream is saved whole or not at all" with scenarios {
   with_tool(() => check_all_or_nothing("encode lesson -a 10 -o out"))
 }
