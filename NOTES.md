@@ -37,4 +37,5 @@
 - `--lesson` is refused if its strokes or erasures differ from the stream's, or if the pupil would
   have a stroke before it was drawn. Its times aren't otherwise checked.
 - Pictures are framed around all of the stream's strokes, so that different moments line up.
-- `encode` prints its summary on standard error, and refuses an `--out` that's the lesson's own file.
+- `encode` prints its summary on standard error, and refuses an `--out` that's the lesson's own file
+  or has just the same bytes, however the lesson was read. An empty file doesn't count as a copy.

@@ -78,9 +78,7 @@ fn run(command: Command) {
 }
 
 fn encode(lesson_path: Path?, allowance: Allowance, out: Path) {
-  lesson = read_lesson(lesson_path)
-  if lesson_path is some(path) { refuse_to_overwrite(path, out) }
-
+  lesson = read_lesson_apart_from(lesson_path, out)
   encoded = encoder.encode(lesson, allowance)
   io.save_or_print(out, add => add(encoded.stream)) catch e {
     fail Failure { exit_code: cant_write, message: "{e}" }
@@ -89,14 +87,27 @@ fn encode(lesson_path: Path?, allowance: Allowance, out: Path) {
   io.print_error(summary(lesson, encoded, allowance))
 }
 
-fn refuse_to_overwrite(lesson_path: Path, out: Path) {
-  is_same = io.is_same_file(lesson_path, out) catch e {
+// Fails if writing to `out` would destroy the lesson.
+fn read_lesson_apart_from(path: Path?, out: Path) -> Lesson {
+  text = read_input(path)
+  lesson = parse_lesson(text)
+  is_same = is_lesson(out, path, text) catch e {
     fail Failure { exit_code: cant_start, message: "{e}" }
   }
 
   if is_same {
     fail Failure { exit_code: cant_start, message: "--out is the lesson itself" }
   }
+
+  lesson
+}
+
+fn is_lesson(out: Path, lesson_path: Path?, text: [u8]) -> Bool {
+  if lesson_path is some(path) and io.is_same_file(path, out) { return true }
+
+  // A pipe doesn't say what file it came from, so the bytes have to.
+  found = io.stat(out) else return false
+  found.kind is :file and 0 < found.size == text.size and io.read(out) == text
 }
 
 fn summary(lesson: Lesson, encoded: Encoded, allowance: Allowance) -> Text {
@@ -108,7 +119,7 @@ fn summary(lesson: Lesson, encoded: Encoded, allowance: Allowance) -> Text {
 
 fn read_view(stream_path: Path?, moment: Seconds?, lesson_path: Path?) -> View {
   stream = read_input(stream_path)
-  original: Lesson? = if lesson_path is some(path) { read_lesson(path) } else { none }
+  original: Lesson? = if lesson_path is some(path) { parse_lesson(read_input(path)) } else { none }
   view.at(stream, moment, original) catch e {
     message = match e {
       ReadError(error) => error.message
@@ -132,8 +143,8 @@ fn print_view(seen: View, output: Str) {
   }
 }
 
-fn read_lesson(path: Path?) -> Lesson {
-  lesson.parse(read_input(path)) catch lesson.InvalidLine { line_number, mistake } {
+fn parse_lesson(text: [u8]) -> Lesson {
+  lesson.parse(text) catch lesson.InvalidLine { line_number, mistake } {
     fail Failure { exit_code: invalid_input, message: "line {line_number}: {mistake.message}" }
   }
 }

@@ -1,6 +1,6 @@
 // These tests run the real main on a simulated machine.
 import server/scenarios {
-  CommandResult, check_all_or_nothing, read_file, read_file_bytes, run_command,
+  CommandResult, check_all_or_nothing, read_file, read_file_bytes, run_command, write_file,
 }
 
 const sample = """
@@ -51,6 +51,14 @@ test "encode doesn't write over a lesson that it reads from standard input" with
     expect run_command("encode - -a 10 -o lesson", input: sample)
       == failure(2, "--out is the lesson itself")
     expect read_file("lesson") == sample
+  })
+}
+
+test "an empty file isn't taken for an empty lesson's own" with scenarios {
+  with_tool(() => {
+    write_file("out", "")
+    expect run_command("encode - -a 10 -o out").exit_code == 0
+    expect read_file_bytes("out") == concat(["WB1", [10, 0]])
   })
 }
 

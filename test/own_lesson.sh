@@ -12,6 +12,7 @@ by_device() { "$PROGRAM" encode /dev/stdin -a 10 -o "$1" < lesson; }
 redirected() { "$PROGRAM" encode - -a 10 -o "$1" < lesson; }
 redirected_both_ways() { "$PROGRAM" encode - -a 10 -o "$1" <> lesson; }
 piped() { cat lesson | "$PROGRAM" encode - -a 10 -o "$1"; }
+piped_by_device() { cat lesson | "$PROGRAM" encode /dev/stdin -a 10 -o "$1"; }
 
 lay_out() {
   rm -f lesson soft hard
@@ -23,7 +24,7 @@ lay_out() {
 status=0
 complain() { echo "$1"; status=1; }
 
-for encode in by_name by_link by_device redirected redirected_both_ways piped; do
+for encode in by_name by_link by_device redirected redirected_both_ways piped piped_by_device; do
   for out in lesson ./lesson "$PWD/lesson" soft hard /dev/stdout; do
     lay_out
     $encode "$out" >> lesson 2> log
