@@ -71,6 +71,18 @@ test "even a stream that's cut short can't have an erasure that its lesson lacks
   expect at(sample_stream()[..21], none, other) fails WrongLesson {}
 }
 
+test "a lesson that ends with the same board is refused if it got there another way" {
+  sent = "0 stroke 1,1\n1 stroke 2,2\n10 erase 1\n20 erase 2"
+  other = each(
+    "0 stroke 1,1\n1 stroke 2,2\n10 erase 2\n20 erase 1",
+    "0 stroke 1,1\n0.5 erase 1\n1 stroke 2,2\n20 erase 2",
+    "0 stroke 1,1\n1 stroke 2,2\n50 erase 1\n60 erase 2",
+    "0 stroke 1,1\n8 stroke 2,2\n10 erase 1\n20 erase 2",
+  )
+  stream = encoder.encode(lesson.parse(sent), 10).stream
+  expect at(stream, 15, lesson.parse(other)) fails WrongLesson {}
+}
+
 // Returns true if the stream was shown, and false if it was refused.
 fn is_shown(stream: [u8], moment: Seconds?, known: Lesson?) -> Bool {
   seen = at(stream, moment, known) catch _ { return false }
