@@ -8,7 +8,7 @@ import ./lesson { Lesson }
 import ./link { Allowance }
 import ./message { Message }
 import ./model { Stride, Walk }
-import ./view { Lag, VisibleStroke }
+import ./view { Lag, VisibleStroke, WrongLesson }
 
 // ## Lessons
 
@@ -60,6 +60,8 @@ fn Timed.line(self) -> Text {
     :erase(id) => "{time} erase {id + 1}"
   }
 }
+
+fn lesson_text(deeds: [Timed]) -> Text { deeds.map(deed => deed.line()).join("\n") }
 
 // ## The pupil's board
 
@@ -129,7 +131,7 @@ data Run {
 
 // Encodes a lesson, and checks that each message is the one that the rules ask for.
 fn watch(take deeds: List<Timed>, rate: Allowance) -> Run {
-  recorded = lesson.parse(deeds.map(deed => deed.line()).join("\n"))
+  recorded = lesson.parse(lesson_text(deeds))
   encoded = encoder.encode(recorded, rate)
 
   var input = cursor.new(encoded.stream)
@@ -263,6 +265,62 @@ fn Run.look_around(self, times: Int, seed: u16) {
   @look(end_ms, @stream.size)
 }
 
+// ## Comparing a stream with another lesson
+
+type Edit = swap_with_next | remove | repeat | advance | delay | move_point | add_point
+
+// Returns the deeds with a change to the one at `at`. They may no longer make a valid lesson.
+fn edited(take deeds: List<Timed>, change: Edit, at: Int, amount: Milliseconds) -> List<Timed> {
+  var others = deeds
+  match change {
+    :swap_with_next => if at + 1 < deeds.size {
+      others[at].deed = deeds[at + 1].deed
+      others[at + 1].deed = deeds[at].deed
+    }
+    :remove => _ = others.remove(at)
+    :repeat => others.insert(at, deeds[at])
+    :advance => for edit timed in others[..at + 1] { timed.ms = max(timed.ms - amount, 0) }
+    :delay => for edit timed in others[at..] { timed.ms += amount }
+    :move_point => if edit others[at].deed is :draw(points) {
+      index = amount % points.size
+      points[index].x = ~points[index].x
+    }
+    :add_point => if edit others[at].deed is :draw(points) { points.push(geometry.origin) }
+  }
+
+  others
+}
+
+// Returns true if a pupil with the first `size` bytes of the stream gets these deeds in their
+// order, none before its time, and no point that isn't theirs. A whole stream has to bring them
+// all.
+fn Run.could_tell(self, others: [Timed], size: Int) -> Bool {
+  in_file = @milestones.count(milestone => milestone.bytes <= size) - 1
+  var told = 0, drawn = 0
+  for i, sent in @messages[..in_file] {
+    if sent is not (:stroke(_, _) | :erase(_)) { continue }
+
+    other = others.get(told) else return false
+    if 1000 * @milestones[i + 1].slots < other.ms * @rate { return false }
+    if sent is :stroke(_, _) {
+      :draw(points) = other.deed else return false
+      ink = @inks[drawn]
+      if points.size != ink.points.size { return false }
+      for index, point in points {
+        if ink.has(index, in_file) and point != ink.points[index] { return false }
+      }
+
+      drawn += 1
+    } else if other.deed != @deeds[told].deed {
+      return false
+    }
+
+    told += 1
+  }
+
+  size < @stream.size or told == others.size
+}
+
 // ## The tests
 
 type SlowRate = Int where 1 <= it <= 100
@@ -299,6 +357,30 @@ test "so it does in a long lesson, whose numbers take more than a byte" {
 
 test "so it does in a long lesson of any shape" (seed: u16, rate: u8) {
   watch(deeds_of(long_script(seed)), 100 + 4 * Int(rate)).look_around(1, seed)
+}
+
+test "a lesson is refused just if the stream couldn't be telling it, whatever the moment" (
+  script: Script,
+  rate: SlowRate,
+  amount: Milliseconds,
+  seed: u16,
+) {
+  run = watch(deeds_of(shortened(script)), rate)
+  var rng = random.new(seed)
+  for change in Edit.all {
+    for at in 0..run.deeds.size {
+      others = edited(run.deeds, change, at, amount)
+      other = lesson.parse(lesson_text(others)) catch _ { continue }
+      for size in [run.stream.size, run.milestones[rng.below(run.messages.size)].bytes] {
+        moment = lesson.Seconds.of(lesson.Thousandths.units(rng.below(60_000)))
+        if run.could_tell(others, size) {
+          expect view.at(run.stream[..size], moment, other) succeeds
+        } else {
+          expect view.at(run.stream[..size], moment, other) fails WrongLesson {}
+        }
+      }
+    }
+  }
 }
 
 // An old stroke's late point takes two bytes for its age and two for its index. Whatever the time
