@@ -34,8 +34,9 @@
   header and whole messages, and a message that marks idle time counts once that time is over.
 - A stream that's cut short after its header is shown as far as it goes, and then reported with exit
   code 1. One that breaks the format anywhere shows nothing, whatever the moment.
-- `--lesson` is refused if its strokes or erasures differ from the stream's, or if the pupil would
-  have a stroke before it was drawn. Its times aren't otherwise checked.
+- `--lesson` is refused, whatever the moment, if its strokes and erasures differ from the stream's or
+  come in another order, or if the pupil would have one before it was made. Its times aren't
+  otherwise checked.
 - Pictures are framed around all of the stream's strokes, so that different moments line up.
 - `encode` prints its summary on standard error, and refuses an `--out` that's the lesson's own file
   or has just the same bytes, however the lesson was read. An empty file doesn't count as a copy.

@@ -3,7 +3,7 @@ must only panic explicitly
 
 import sorted
 import ./board { Board }
-import ./lesson { Seconds }
+import ./lesson { Seconds, StrokeId }
 import ./link { Allowance }
 import ./message { message_bytes }
 import ./receiver { Receiver }
@@ -12,10 +12,15 @@ import ./transcript { Transcript }
 
 pub data Playback {
   board: Board,
+  arrivals: List<Arrival>,  // Of the strokes and erasures that made the board, in order.
   allowance: Allowance,
   bytes_received: Size,  // The header, and the messages that have arrived in full.
   is_cut_short: Bool,    // The stream stopped before that moment, and without its end message.
 }
+
+// `slot` is how many slots had ended when the change was complete.
+pub data Arrival { slot: Int, change: Change }
+pub type Change = draw(StrokeId) | erase(StrokeId)
 
 // With no moment, this plays the whole stream.
 pub fn play(stream: [u8], until: Seconds?) -> Playback {
@@ -40,6 +45,7 @@ pub fn play(stream: [u8], until: Seconds?) -> Playback {
   }
 
   var receiver = Receiver(stream), board = Board(), bytes_received = 0, is_cut_short = false
+  var arrivals = List<Arrival>()
   last_slot = until.map(time => link.slots_ended_by(time, receiver.allowance)) else Int.max_value()
   spec var count = 0
   while receiver.slot <= last_slot {
@@ -65,11 +71,18 @@ pub fn play(stream: [u8], until: Seconds?) -> Playback {
     if receiver.slot > last_slot { break }
     board.apply(next)
     spec count += 1
-    if next is :end {
-      bytes_received = receiver.bytes_read()
-      break
+
+    newest = board.strokes.size - 1
+    match next {
+      :stroke(_, _) => arrivals.push(Arrival { slot: receiver.slot, change: :draw(newest) })
+      :erase(age) => arrivals.push(Arrival { slot: receiver.slot, change: :erase(newest - age) })
+      :refine(_, _, _) | :wait(_) => {}
+      :end => {
+        bytes_received = receiver.bytes_read()
+        break
+      }
     }
   }
 
-  Playback { board, allowance: receiver.allowance, bytes_received, is_cut_short }
+  Playback { board, arrivals, allowance: receiver.allowance, bytes_received, is_cut_short }
 }

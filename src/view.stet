@@ -1,7 +1,8 @@
 // What a pupil sees at one moment, and how far that is from what the teacher drew.
-import ./board { Board }
-import ./geometry { Bounds, Distance, Mark, Point }
+import ./board { Stroke }
+import ./geometry { Bounds, Distance, Mark, Point, Points }
 import ./lesson { Lesson, Seconds, StrokeId }
+import ./link
 import ./playback { Playback }
 
 pub data View {
@@ -34,7 +35,8 @@ pub fn at(stream: [u8], moment: Seconds?, lesson: Lesson?) -> View {
   whole = playback.play(stream, none)
   now = playback.play(stream, moment)
   originals = if lesson is some(known) {
-    lesson_marks(known, whole)
+    if not could_tell(whole, known) { fail WrongLesson {} }
+    known.strokes().map(every_mark)
   } else {
     whole.board.strokes.map(stroke => stroke.marks())
   }
@@ -55,7 +57,7 @@ pub fn at(stream: [u8], moment: Seconds?, lesson: Lesson?) -> View {
     moment,
     strokes,
     bytes_received: now.bytes_received,
-    lag: lesson.map(known => lag(known, now.board, moment)),
+    lag: lesson.map(known => lag(known, now, moment)),
     frame: geometry.bounds(whole.board.strokes.flat_map(stroke => stroke.points())),
     is_cut_short: whole.is_cut_short,
   }
@@ -79,38 +81,45 @@ fn error_of(shown: [Mark], original: [Mark]) -> Distance {
   error
 }
 
-// Returns every point of each of the lesson's strokes, or fails if the stream has something else.
-fn lesson_marks(lesson: Lesson, whole: Playback) -> List<List<Mark>> {
-  originals = lesson.strokes()
-  sent = whole.board.strokes
-  if sent.size > originals.size { fail WrongLesson {} }
-  if not whole.is_cut_short and sent.map(stroke => not stroke.is_erased) != lesson.is_on_board {
-    fail WrongLesson {}
-  }
+// Returns true if the stream brings the lesson's strokes and erasures in their order, and none
+// before its time. One that's cut short only has to bring the first of them.
+fn could_tell(whole: Playback, lesson: Lesson) -> Bool {
+  if not whole.is_cut_short and whole.arrivals.size < lesson.events.size { return false }
 
-  for id, stroke in sent {
-    if stroke.is_erased and lesson.is_on_board[id] { fail WrongLesson {} }
-    if stroke.full_size != originals[id].size { fail WrongLesson {} }
-    if stroke.marks().any(mark => mark.point != originals[id][mark.index]) { fail WrongLesson {} }
-  }
+  for i, arrival in whole.arrivals {
+    event = lesson.events.get(i) else return false
+    is_same = match arrival.change {
+      :draw(id) => event.action is :draw(points) and is_drawn_from(whole.board.strokes[id], points)
+      :erase(id) => event.action == :erase(id)
+    }
 
-  originals.map(points => List.filled_by(points.size, index => Mark {
-    index,
-    point: points[index],
-  }))
-}
-
-fn lag(lesson: Lesson, board: Board, moment: Seconds?) -> Lag {
-  var drawn = 0, erasures = 0
-  for event in lesson.events {
-    if moment is some(time) and event.time > time { break }
-    match event.action {
-      :draw(_) => drawn += 1
-      :erase(id) => if id >= board.strokes.size or not board.strokes[id].is_erased { erasures += 1 }
+    if not is_same or arrival.slot < link.first_slot_from(event.time, whole.allowance) {
+      return false
     }
   }
 
-  // A pupil can only be ahead of a lesson whose times have been changed.
-  if drawn < board.strokes.size { fail WrongLesson {} }
-  Lag { strokes: drawn - board.strokes.size, erasures }
+  true
+}
+
+fn is_drawn_from(stroke: Stroke, original: Points) -> Bool {
+  stroke.full_size == original.size
+    and stroke.marks().all(mark => mark.point == original[mark.index])
+}
+
+fn every_mark(points: Points) -> List<Mark> {
+  List.filled_by(points.size, index => Mark { index, point: points[index] })
+}
+
+// The stream has to tell the lesson, so that what has arrived is the first of its events.
+fn lag(lesson: Lesson, now: Playback, moment: Seconds?) -> Lag {
+  var late = Lag { strokes: 0, erasures: 0 }
+  for event in lesson.events[now.arrivals.size..] {
+    if moment is some(time) and event.time > time { break }
+    match event.action {
+      :draw(_) => late.strokes += 1
+      :erase(_) => late.erasures += 1
+    }
+  }
+
+  late
 }
