@@ -8,6 +8,10 @@ test "reads strokes and erasures, around comments and blank lines" {
   ]
 }
 
+test "a comment doesn't swallow the lines after it when they end in CR" {
+  expect parse("# Sums\r0 stroke 1,1\r1 stroke 2,2\r").events.size == 2
+}
+
 test "accepts an empty lesson, and the ends of every range" {
   expect parse("").events.is_empty()
   expect parse("1000000000 stroke -2147483648,2147483647").events.size == 1
