@@ -12,6 +12,40 @@ test "a comment doesn't swallow the lines after it when they end in CR" {
   expect parse("# Sums\r0 stroke 1,1\r1 stroke 2,2\r").events.size == 2
 }
 
+table Ending | bytes: Str {
+  lf         | "\n"
+  cr_lf      | "\r\n"
+  cr         | "\r"
+}
+
+// Each line has a stroke, a comment or both.
+data Line { stroke: Points?, comment: List<u8>?, ending: Ending }
+
+test "every line is read and counted, whatever its comment and however it ends" (
+  lines: List<Line>,
+) {
+  var text = List<u8>(), events = List<Event>()
+  for line in lines {
+    if line.stroke is some(points) {
+      text.extend("1 stroke " + points.map(point => point.text()).join(" "))
+      events.push(Event { time: 1, action: :draw(points) })
+    }
+
+    if line.comment is not none or line.stroke is none {
+      text.push('#')
+      text.extend((line.comment else []).filter(byte => byte != '\r' and byte != '\n'))
+    }
+
+    text.extend(line.ending.bytes)
+  }
+
+  expect parse(text).events == events
+  expect parse(concat([text, "1 wipe"])) fails InvalidLine {
+    line_number: lines.size + 1,
+    mistake: :bad_action,
+  }
+}
+
 test "accepts an empty lesson, and the ends of every range" {
   expect parse("").events.is_empty()
   expect parse("1000000000 stroke -2147483648,2147483647").events.size == 1
