@@ -40,7 +40,8 @@ option or a file that can't be read, and 3 if the output can't be written.
     3 erase 1 2
 
 Strokes are numbered from 1 in the order that they're drawn. Coordinates are 32-bit integers, and Y
-grows downward. Times and the allowance can each be up to 1,000,000,000.
+grows downward. Times and the allowance can each be up to 1,000,000,000. Lines end in LF, CR LF or
+CR.
 
 ## The stream
 Each second is split into one slot for each byte of the allowance. Every byte of the file takes a

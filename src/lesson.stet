@@ -74,11 +74,21 @@ const byte_order_mark = "\u{feff}"
 
 pub fn parse(text: [u8]) -> Lesson {
   var lesson = Lesson {}
-  for index, line in (text.strip_prefix(byte_order_mark) else text).split('\n') {
+  for index, line in lines_of(text.strip_prefix(byte_order_mark) else text) {
     lesson.add_line(line) catch mistake { fail InvalidLine { line_number: index + 1, mistake } }
   }
 
   lesson
+}
+
+// A line ends in LF, CR LF or CR.
+fn lines_of(text: [u8]) -> List<[u8]> {
+  var lines = List<[u8]>()
+  for piece in text.split('\n') {
+    for line in (piece.strip_suffix("\r") else piece).split('\r') { lines.push(line) }
+  }
+
+  lines
 }
 
 fn Lesson.add_line(edit self, line: [u8]) {
