@@ -31,6 +31,14 @@ test "encode writes a stream, from a file or from standard input" with scenarios
   })
 }
 
+test "the summary tells when the rough shapes are there from when they're exact" with scenarios {
+  with_tool(() => {
+    // The header takes 4 bytes, the stroke's ends 6, and its middle point 4.
+    expect run_command("encode - -a 10 -o out", input: "0 stroke 0,0 200,8 400,0").stderr
+      == "1 stroke in 15 bytes: all there by 1.000 s, and exact by 1.400 s\n"
+  })
+}
+
 test "encode says what's wrong, and writes nothing" with scenarios {
   with_tool(() => {
     expect run_command("encode - -a 10 -o out", input: "0 stroke 1,1\n1 erase 2")
@@ -137,5 +145,14 @@ test "svg has a path for each visible stroke, and the caption" with scenarios {
     ]
     expect picture.contains(">At the end, after 40 bytes: 2 strokes, 6/6 points, error 0.00<")
     expect run_command("svg -", input: concat(["WB1", [10, 0]])).stdout.contains("0 strokes")
+  })
+}
+
+test "each view has the same caption for a moment, with the lesson and without" with scenarios {
+  with_stream(() => {
+    options = each("--at 2.1", "--at 2.1 --lesson lesson", "--at 5 --lesson lesson")
+    listed = run_command("list stream {options}").stdout
+    picture = run_command("{each("draw", "svg")} stream {options}").stdout
+    for line in listed.lines() { expect line.starts_with("stroke ") or picture.contains(line) }
   })
 }

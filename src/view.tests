@@ -43,6 +43,15 @@ test lag_at {
   21     => Lag { strokes: 0, erasures: 0 }
 }
 
+test "the caption owns up to one unknown error among known ones, and to a late erasure alone" {
+  expect listing.caption(at(sample_stream(), 20, none))
+    == ["At 20.000 s, after 20 bytes: 2 strokes, 5/8 points, error at least 8.00"]
+  expect listing.caption(at(sample_stream(), 20, lesson.parse(text))) == [
+    "At 20.000 s, after 20 bytes: 2 strokes, 5/8 points, error 8.00",
+    "Still to arrive: 0 strokes and 1 erasure",
+  ]
+}
+
 test "a stream that's cut short is measured against all of its lesson" {
   view = at(sample_stream()[..12], none, lesson.parse(text))
   expect view.is_cut_short and view.lag == Lag { strokes: 1, erasures: 1 }
@@ -81,6 +90,15 @@ test "a lesson that ends with the same board is refused if it got there another 
   )
   stream = encoder.encode(lesson.parse(sent), 10).stream
   expect at(stream, 15, lesson.parse(other)) fails WrongLesson {}
+}
+
+test "a pupil may have an erasure at the moment that it's made, and no sooner" {
+  expect at(sample_stream(), none, lesson.parse(text.replace("20 erase", "21 erase"))) succeeds
+  expect at(
+    sample_stream(),
+    none,
+    lesson.parse(text.replace("20 erase", "21.001 erase")),
+  ) fails WrongLesson {}
 }
 
 // Returns true if the stream was shown, and false if it was refused.
