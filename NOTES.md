@@ -8,6 +8,13 @@
   start a refinement that would still be on the link when the next stroke or erasure is due. A live
   encoder would need a delay of one refinement, which is a few bytes, to do the same.
 - **Can unused allowance be saved up?** No. A quiet minute doesn't pay for a burst afterward.
+- **Can the link damage bytes?** It's taken not to, so no bytes go on a checksum. Damage that keeps
+  to the format then shows as a wrong board, often with "error 0.00", unless `--lesson` is given.
+- **Should a rough shape be legible?** It needn't be. Its tolerance grows with the stroke, so a long
+  line of joined-up writing first arrives as little more than a straight line. A tighter one would
+  hold up the strokes behind it.
+- **Should `--lesson` refuse a lesson whose times are earlier than the stream's?** It doesn't, and
+  counts the difference as the pupil's lag. The stream says enough to refuse most such lessons.
 
 ## Rules that must always hold
 1. My link is never asked to carry more than its allowance in any one second.

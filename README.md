@@ -29,8 +29,9 @@ for it, in the board's units. With `--lesson`, it's measured against the origina
 what's still to arrive. Without it, it's measured against what the rest of the stream delivers, and
 says "at least" for a stroke that the stream never finishes.
 
-An input of `-` is standard input. The exit code is 1 for an invalid lesson or stream, 2 for a wrong
-option or a file that can't be read, and 3 if the output can't be written.
+A `-` for the lesson to encode, or for the stream to show, is standard input. The exit code is 1 for
+an invalid lesson or stream, 2 for a wrong option or a file that can't be read, and 3 if the output
+can't be written.
 
 ## A lesson
 
@@ -46,7 +47,8 @@ CR.
 ## The stream
 Each second is split into one slot for each byte of the allowance. Every byte of the file takes a
 slot, even its header and the messages that mark idle time. src/message.stet gives the format. It has
-no checksum, so it needs a link that delivers bytes intact and in order.
+no checksum, so it needs a link that delivers bytes intact and in order. Without `--lesson`, a changed
+byte can give a wrong board with no warning.
 
 A lesson of 4 million points encodes in about 4 s and 150 MB. A single huge stroke of an awkward shape
 takes quadratic time: about 8 s for a widening zigzag of 50,000 points.
@@ -65,7 +67,8 @@ takes quadratic time: about 8 s for a widening zigzag of 50,000 points.
   the one before it or the header. Refinements never delay it.
 - A refinement only refers to a stroke that has been sent and hasn't been erased. The decoder refuses
   any other, and no message brings an erased stroke back.
-- Each refinement adds a point that's as far from the pupil's board as any that's missing.
+- Each refinement adds a point that's as far from the line that stands in for it as any that's
+  missing.
 - A rough shape has its stroke's ends and at most 16 points. If it has fewer, it's within a twelfth of
   the stroke's diagonal or one unit.
 - Every message reads back as it was written. No bytes, however damaged, can crash or hang the
@@ -76,12 +79,15 @@ takes quadratic time: about 8 s for a widening zigzag of 50,000 points.
   text, choosing what to list or draw from that board, and the command line are only tested.
 - "As far" and "within" go by the program's own measure of distance. That it's the true distance,
   rounded up to a hundredth, is only tested, against exact arithmetic across the whole board.
+- They say which refinement goes next, and not how soon. That spare bytes are used for polishing
+  during the lesson, and not left until it's over, is only tested.
 - They suppose that memory doesn't run out.
 
 **Only tested,** mostly against an independent model, on generated lessons of up to 150 events and 300
 points a stroke, at any allowance: the order of ties, that slots are only left idle when the next
 refinement doesn't fit, that a rough shape is made of furthest points and has none to spare, the
-errors and counts that are reported, what a stream that's cut short shows, the pictures, that damage
-is reported, and that it doesn't crash the listing or the pictures.
+errors and counts that are reported, what a stream that's cut short shows, the pictures, which lessons
+`--lesson` refuses, that a stream which breaks the format is reported, and that damage doesn't crash
+the listing or the pictures.
 
 None of the proved rules rests on a check at run time.
