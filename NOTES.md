@@ -1,32 +1,36 @@
 # Notes
 
 ## Open questions about the spec
-- **Should a stroke that's erased before the link gets to it still be sent?** It is, since the spec
-  wants "the whole lesson". A pupil who has fallen behind sees every stroke and erasure in the
-  teacher's order, and catches up later than if such strokes were dropped.
-- **May the encoder look ahead?** It reads a recorded lesson, so it does, for one purpose: it doesn't
-  start a refinement that would still be on the link when the next stroke or erasure is due. A live
-  encoder would need a delay of one refinement, which is a few bytes, to do the same.
-- **Can unused allowance be saved up?** No. A quiet minute doesn't pay for a burst afterward.
-- **Can the link damage bytes?** It's taken not to, so no bytes go on a checksum. Damage that keeps
-  to the format then shows as a wrong board, often with "error 0.00", unless `--lesson` is given.
-- **Should a rough shape be legible?** It needn't be. Its tolerance grows with the stroke, so a long
-  line of joined-up writing first arrives as little more than a straight line. A tighter one would
-  hold up the strokes behind it.
-- **Should `--lesson` refuse a lesson whose times are earlier than the stream's?** It doesn't, and
-  counts the difference as the pupil's lag. The stream says enough to refuse most such lessons.
+- **Is a recording cut short if only its end message is damaged, or falls in a `--miss`?** It is,
+  since its end is unheard. The board is shown in full, and the exit code is 1.
+- **What does a moment mean in a recording that has lost every mention of its allowance?** Nothing, so
+  `--at` and `--miss` report it as cut short and show no board. Without them it's shown. The header,
+  each round and the end give the allowance, but a new stroke's 8 bytes have no room for it.
 
 ## Rules that must always hold
 1. My link is never asked to carry more than its allowance in any one second.
-2. I get every stroke and erasure in the teacher's order, never before the teacher made it, and
-   polishing never makes me wait for one.
+2. On a sound link, I get every stroke and erasure in the teacher's order, never before the teacher
+   made it, and neither polishing nor repeats make me wait for one.
 3. Once everything has arrived, each surviving stroke has exactly the points that the teacher drew.
 4. A refinement never refers to a stroke that I haven't been sent, and never brings back an erased one.
-5. Spare bytes go to the point where my board is furthest from the teacher's.
+5. Spare bytes go to the point where my board is furthest from the teacher's. In a sturdy stream,
+   that's the board of a pupil who has missed nothing, and rounds get their share first.
 6. The decoder shows only what has arrived by the moment that I ask about, with its true error.
-7. A stream that's cut short or breaks the format is reported, and never crashes the decoder.
+7. A stream that's cut short is reported, and so is a plain one that breaks the format. No bytes
+   crash the decoder.
+
+With a sturdy stream:
+
+8. Whatever I miss, each point that I'm shown is the teacher's own, in its place and never early, and
+   a stroke that I've seen erased never returns.
+9. If what I missed leaves a stroke missing, or wrongly on my board, I'm told "Catching up".
+10. If I hear the closing copy whole, I end with exactly the teacher's board.
 
 ## Other rules that a user would notice
+- A stroke that's erased before the link gets to it is still sent.
+- The encoder looks ahead for one purpose: it starts no refinement or repeat that would still be on
+  the link when the next stroke or erasure is due.
+- Unused allowance isn't saved up.
 - A rough shape has a stroke's two ends, and enough of its furthest points to come within a twelfth
   of the diagonal of the box around it, or within one unit if that's more. It has at most 16 points.
   It's the rounded-up error that has to be within that limit.
@@ -37,13 +41,34 @@
 - Points with no error, such as repeats and points on a straight line, are still sent, after the rest.
 - Errors are rounded up to a hundredth. A refinement can raise the error for a while, since it moves
   the line that other missing points are measured from.
-- A message shows once its last byte has arrived. The bytes that a caption counts are those of the
-  header and whole messages, and a message that marks idle time counts once that time is over.
+- A message shows once its last byte has arrived. The bytes that a plain stream's caption counts are
+  those of the header and whole messages, and one that marks idle time counts once that time is over.
 - A stream that's cut short after its header is shown as far as it goes, and then reported with exit
-  code 1. One that breaks the format anywhere shows nothing, whatever the moment.
+  code 1. A plain one that breaks the format anywhere shows nothing, whatever the moment.
 - `--lesson` is refused, whatever the moment, if its strokes and erasures differ from the stream's or
   come in another order, or if the pupil would have one before it was made. Its times aren't
-  otherwise checked.
+  otherwise checked. With a sturdy stream, only what the pupil hears counts against it.
 - Pictures are framed around all of the stream's strokes, so that different moments line up.
 - `encode` prints its summary on standard error, and refuses an `--out` that's the lesson's own file
   or has just the same bytes, however the lesson was read. An empty file doesn't count as a copy.
+
+### Sturdy streams
+- In a lesson of under 10,000 strokes, a stroke or an erasure takes at most 8 bytes more than in a
+  plain stream.
+- One changed byte never passes, and spoils no message more than 250 bytes away. Noise passes for a
+  message less than once in ten million bytes. A message only counts in the slots that it was sent in.
+- `--repeat` is a share of the spare bytes that carry something. The few slots before an event that
+  the next message doesn't fit in stay idle, and count for neither side.
+- A round covers the strokes that had been sent when it began. If a rough shape's repeat doesn't fit
+  before the next event, it goes in parts, and shows once the pupil has them all.
+- A point that's heard before its stroke is kept, and shows when the stroke does.
+- "Catching up" starts with the first slot of a `--miss`, or of a message that's damaged or cut off,
+  even if the damage is later in that message. It also shows past the end of a recording that's cut
+  short. It ends when a round's count of strokes agrees with the pupil's, which takes at most one
+  round heard whole. Finer points may still be missing then.
+- Without `--lesson`, errors and the frame go by all that the pupil ever hears, so `--miss` limits them.
+- A `--miss` that covers the whole recording shows an empty board, which is cut short.
+- Bytes after the end are counted in the caption, and otherwise ignored.
+- A file that starts like a plain stream is still taken as sturdy, if it isn't a whole plain stream
+  and has a sound message in it.
+- "Sent again by" is when the stream ends. The closing copy starts at "exact by".
