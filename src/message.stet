@@ -168,7 +168,7 @@ fn read_step(edit input: Cursor) -> Step {
 
 // ## An offset
 
-spec fn offset_bytes(offset: Offset) -> List<u8> {
+pub spec fn offset_bytes(offset: Offset) -> List<u8> {
   if -4 <= offset.x <= 3 and -4 <= offset.y <= 3 {
     leb128.encoding(8 * (offset.x + 4) + (offset.y + 4))
   } else {
@@ -176,7 +176,7 @@ spec fn offset_bytes(offset: Offset) -> List<u8> {
   }
 }
 
-fn put_offset(edit out: List<u8>, offset: Offset) {
+pub fn put_offset(edit out: List<u8>, offset: Offset) {
   claim out == old out + offset_bytes(offset)
 
   if -4 <= offset.x <= 3 and -4 <= offset.y <= 3 {
@@ -187,7 +187,7 @@ fn put_offset(edit out: List<u8>, offset: Offset) {
   }
 }
 
-fn read_offset(edit input: Cursor) -> Offset {
+pub fn read_offset(edit input: Cursor) -> Offset {
   claim every offset: Offset {
     if (old input.rest).starts_with(offset_bytes(offset)) {
       succeeds and result == offset and old input.rest == offset_bytes(offset) + input.rest

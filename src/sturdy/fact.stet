@@ -1,0 +1,159 @@
+// The messages of a sturdy stream. Each is a fact about the board as it has been sent so far, and
+// means the same to a pupil whatever else they've heard.
+//
+// Numbers and offsets are written as in a plain stream. A fact begins with `8 * n + kind`:
+//
+//     kind  fact                 n                   followed by
+//     0     idle                 0
+//     1     tally                strokes drawn       strokes surviving, and the allowance
+//     2     end                  strokes drawn       the same
+//     3     gone                 the first stroke    how many more
+//     4     a whole rough shape  its stroke          a trail, from index 0
+//     5     part of one          its stroke          2 * earlier + is_last, an index and a trail
+//     6     one finer point      its stroke          an index and an offset
+//     7     several              its stroke          an index and a trail
+//
+// A trail is a count of steps, an offset, and then a count skipped and an offset for each step. A
+// fact's first offset is from 0,0.
+must only panic explicitly
+
+import cursor { Cursor }
+import leb128
+import ../geometry { Mark, Point }
+import ../lesson { StrokeId }
+import ../link { Allowance }
+import ../message { put_offset, read_offset, read_size }
+
+pub type Fact =
+  | idle
+  | tally(Tally)
+  | end(Tally)
+  | gone(first: StrokeId, last: StrokeId)  // These are erased, and so are any between them.
+  | shape(id: StrokeId, Shape)
+  | points(id: StrokeId, Marks)
+
+// It gives the allowance too, since a pupil may have missed the start.
+pub data Tally { drawn: Size, surviving: Size, allowance: Allowance }
+
+// Some of a stroke's main points, which come straight after `earlier` others.
+pub data Shape { marks: Marks, earlier: Size = 0, is_last: Bool = true }
+  where earlier > 0 or marks[0].index == 0
+
+// Points of one stroke, in the order that the pen visited them.
+pub type Marks = List<Mark> where it.size > 0
+
+// ## Writing
+
+pub fn put(edit out: List<u8>, fact: Fact) {
+  require if fact is :gone(first, last) { first <= last }
+
+  match fact {
+    :idle => put_head(edit out, 0, 0)
+    :tally(tally) => put_tally(edit out, 1, tally)
+    :end(tally) => put_tally(edit out, 2, tally)
+    :gone(first, last) => {
+      put_head(edit out, 3, first)
+      put_size(edit out, last - first)
+    }
+    :shape(id, shape) => {
+      if shape.earlier == 0 and shape.is_last {
+        put_head(edit out, 4, id)
+      } else {
+        put_head(edit out, 5, id)
+        leb128.put(edit out, u64(2 * shape.earlier + Int(shape.is_last)))
+        put_size(edit out, shape.marks[0].index)
+      }
+
+      put_trail(edit out, shape.marks)
+    }
+    :points(id, marks) => {
+      put_head(edit out, if marks.size == 1 { 6 } else { 7 }, id)
+      put_size(edit out, marks[0].index)
+      if marks.size == 1 {
+        put_offset(edit out, geometry.offset(geometry.origin, marks[0].point))
+      } else {
+        put_trail(edit out, marks)
+      }
+    }
+  }
+}
+
+fn put_head(edit out: List<u8>, kind: u8, n: Size) { leb128.put(edit out, 8 * u64(n) + kind) }
+
+fn put_size(edit out: List<u8>, n: Size) { leb128.put(edit out, u64(n)) }
+
+fn put_tally(edit out: List<u8>, kind: u8, tally: Tally) {
+  put_head(edit out, kind, tally.drawn)
+  put_size(edit out, tally.surviving)
+  put_size(edit out, tally.allowance)
+}
+
+fn put_trail(edit out: List<u8>, marks: Marks) {
+  put_size(edit out, marks.size - 1)
+  put_offset(edit out, geometry.offset(geometry.origin, marks[0].point))
+  for i in 1..marks.size {
+    skipped = Size.of(marks[i].index - marks[i - 1].index - 1) else panic("marks are in order")
+    put_size(edit out, skipped)
+    put_offset(edit out, geometry.offset(marks[i - 1].point, marks[i].point))
+  }
+}
+
+// ## Reading
+
+// Returns none unless the bytes are just one fact. No fact is the start of another.
+pub fn read(bytes: [u8]) -> Fact? {
+  var input = cursor.new(bytes)
+  fact = read_from(edit input) catch _ { return none }
+  if input.is_at_end() { fact } else { none }
+}
+
+fn read_from(edit input: Cursor) -> Fact? {
+  head = read_size(edit input)
+  n = head / 8
+  match head % 8 {
+    0 => if n == 0 { :idle } else { none }
+    1 => :tally(try read_tally(edit input, n))
+    2 => :end(try read_tally(edit input, n))
+    3 => :gone(n, try StrokeId.of(n + read_size(edit input)))
+    4 => :shape(n, Shape { marks: try read_trail(edit input, 0) })
+    5 => {
+      place = read_size(edit input)
+      index = read_size(edit input)
+      if place < 2 and index > 0 { return none }
+      marks = try read_trail(edit input, index)
+      :shape(n, Shape { marks, earlier: place / 2, is_last: place % 2 == 1 })
+    }
+    6 => {
+      index = read_size(edit input)
+      :points(n, [Mark { index, point: try read_point(edit input, geometry.origin) }])
+    }
+    else => {
+      index = read_size(edit input)
+      :points(n, try read_trail(edit input, index))
+    }
+  }
+}
+
+fn read_tally(edit input: Cursor, drawn: Size) -> Tally? {
+  surviving = read_size(edit input)
+  Tally { drawn, surviving, allowance: try Allowance.of(read_size(edit input)) }
+}
+
+fn read_trail(edit input: Cursor, first_index: Size) -> Marks? {
+  claim if succeeds and result is some(marks) { marks[0].index == first_index }
+
+  steps = read_size(edit input)
+  var pen = Mark { index: first_index, point: try read_point(edit input, geometry.origin) }
+  var marks: List<Mark> = [pen]
+  for _ in 0..steps {
+    index = try Size.of(pen.index + read_size(edit input) + 1)
+    pen = Mark { index, point: try read_point(edit input, pen.point) }
+    marks.push(pen)
+  }
+
+  marks
+}
+
+fn read_point(edit input: Cursor, from: Point) -> Point? {
+  geometry.moved(from, read_offset(edit input))
+}
