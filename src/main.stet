@@ -4,12 +4,14 @@ import io
 import system
 import ./board { BoardError }
 import ./braille { Columns }
-import ./encoder { Encoded }
+import ./encoder
 import ./lesson { Lesson, Seconds }
 import ./link { Allowance }
 import ./listing
 import ./message { ReadError }
 import ./receiver { StreamError }
+import ./sturdy/broadcast { Percent }
+import ./sturdy/transmitter
 import ./svg
 import ./view { View, WrongLesson }
 
@@ -23,6 +25,7 @@ type Command =
 data EncodeOptions {
   allowance: Allowance,  // the bytes that the link carries each second
   out: cli.File,         // where to write the stream
+  repeat: Percent?,      // make a sturdy stream, with this share of its spare bytes for rounds
 }
 
 data ViewOptions {
@@ -41,7 +44,7 @@ ViewOptions is cli.Cli { at as "--at SECONDS", lesson as "--lesson LESSON" }
 DrawOptions is cli.Cli { at as "--at SECONDS", lesson as "--lesson LESSON" }
 
 EncodeOptions is cli.Cli {
-  allowance as "-a --allowance BYTES", out as "-o --out STREAM"
+  allowance as "-a --allowance BYTES", out as "-o --out STREAM", repeat as "--repeat PERCENT"
 }
 
 data Failure { exit_code: u8, message: Text }
@@ -61,7 +64,9 @@ fn main() -> u8 {
 
 fn run(command: Command) {
   match command {
-    :encode(lesson, options) => encode(lesson.path(), options.allowance, options.out.path())
+    :encode(lesson, options) => {
+      encode(lesson.path(), options.allowance, options.repeat, options.out.path())
+    }
     :list(stream, options) => {
       seen = read_view(stream.path(), options.at, options.lesson?.path())
       print_view(seen, listing.list(seen))
@@ -77,14 +82,33 @@ fn run(command: Command) {
   }
 }
 
-fn encode(lesson_path: Path?, allowance: Allowance, out: Path) {
+fn encode(lesson_path: Path?, allowance: Allowance, repeat: Percent?, out: Path) {
   lesson = read_lesson_apart_from(lesson_path, out)
+  if repeat is some(percent) { return encode_sturdy(lesson, allowance, percent, out) }
+
   encoded = encoder.encode(lesson, allowance)
-  io.save_or_print(out, add => add(encoded.stream)) catch e {
-    fail Failure { exit_code: cant_write, message: "{e}" }
+  write_stream(out, encoded.stream)
+  io.print_error(summary(lesson, encoded.stream, encoded.rough_by, encoded.exact_by, allowance))
+}
+
+fn encode_sturdy(lesson: Lesson, allowance: Allowance, percent: Percent, out: Path) {
+  sent = broadcast.encode(lesson, allowance, percent) catch transmitter.TooLong {} {
+    limit = transmitter.max_bytes.with_commas()
+    fail Failure {
+      exit_code: cant_start,
+      message: "the stream would be too long: over {limit} bytes",
+    }
   }
 
-  io.print_error(summary(lesson, encoded, allowance))
+  write_stream(out, sent.stream)
+  first_time = summary(lesson, sent.stream, sent.rough_by, sent.exact_by, allowance)
+  io.print_error("{first_time}, and sent again by {link.time_after(sent.stream.size, allowance)} s")
+}
+
+fn write_stream(out: Path, stream: [u8]) {
+  io.save_or_print(out, add => add(stream)) catch e {
+    fail Failure { exit_code: cant_write, message: "{e}" }
+  }
 }
 
 // Fails if writing to `out` would destroy the lesson.
@@ -110,11 +134,10 @@ fn is_lesson(out: Path, lesson_path: Path?, text: [u8]) -> Bool {
   found.kind is :file and 0 < found.size == text.size and io.read(out) == text
 }
 
-fn summary(lesson: Lesson, encoded: Encoded, allowance: Allowance) -> Text {
+fn summary(lesson: Lesson, stream: [u8], rough_by: Int, exact_by: Int, rate: Allowance) -> Text {
   strokes = lesson.is_on_board.size.with_noun("stroke", "strokes")
-  rough_by = link.time_after(encoded.rough_by, allowance)
-  exact_by = link.time_after(encoded.exact_by, allowance)
-  "{strokes} in {encoded.stream.size} bytes: all there by {rough_by} s, and exact by {exact_by} s"
+  (rough, exact) = (link.time_after(rough_by, rate), link.time_after(exact_by, rate))
+  "{strokes} in {stream.size} bytes: all there by {rough} s, and exact by {exact} s"
 }
 
 fn read_view(stream_path: Path?, moment: Seconds?, lesson_path: Path?) -> View {

@@ -156,3 +156,35 @@ test "each view has the same caption for a moment, with the lesson and without" 
     for line in listed.lines() { expect line.starts_with("stroke ") or picture.contains(line) }
   })
 }
+
+// ## Sturdy streams
+
+test "a sturdy stream has a byte for each slot, and its summary has a third time" with scenarios {
+  with_tool(() => {
+    // The header takes 8 bytes, the stroke's ends 12, and its middle point 10. Then come a tally,
+    // the ends, a tally, the middle and the end.
+    expect run_command(
+      "encode - -a 10 --repeat 50 -o out",
+      input: "0 stroke 0,0 200,8 400,0",
+    ).stderr
+      == "1 stroke in 76 bytes: all there by 2.000 s, and exact by 3.000 s, and sent again by 7.600 s\n"
+    expect read_file_bytes("out")?.size == 76
+  })
+}
+
+test "--repeat is a whole number from 10 to 90" with scenarios {
+  with_tool(() => {
+    refused = run_command("encode lesson -a 20 --repeat {each("9", "91", "50.5", "half")} -o out")
+    expect refused.exit_code == 2 and refused.stderr.contains("--repeat") and refused.stdout == ""
+    expect read_file("out") is none
+    expect run_command("encode lesson -a 20 --repeat {each(10, 90)} -o out").exit_code == 0
+  })
+}
+
+test "a sturdy stream that would be too long isn't written" with scenarios {
+  with_tool(() => {
+    expect run_command("encode - -a 1000 --repeat 10 -o out", input: "1000000 stroke 0,0\n")
+      == failure(2, "the stream would be too long: over 100,000,000 bytes")
+    expect read_file("out") is none
+  })
+}

@@ -1,0 +1,131 @@
+// Turns a lesson into a sturdy stream. Strokes and erasures go as soon as they can, and the slots
+// between them are shared between rounds and polishing.
+import ../backlog { Backlog, Flaw }
+import ../geometry { Mark, Points }
+import ../lesson { Event, Lesson }
+import ../link { Allowance, Slot }
+import ../outline
+import ./repeats { Review, Round }
+import ./transmitter { TooLong, Transmitter }
+
+// The rounds' share of the spare bytes.
+pub type Percent = Int where 10 <= it <= 90, "has to be from 10 to 90"
+
+// The stream has a byte for each slot, so its size is how many slots it all takes.
+pub data Broadcast {
+  stream: List<u8>,
+  rough_by: Int,  // How many slots it takes for every stroke and erasure to arrive.
+  exact_by: Int,  // How many it takes for all the polish as well. The closing copy comes next.
+}
+
+type Planner {
+  out: Transmitter,
+  originals: List<Points>,  // Every stroke of the lesson, by id.
+  backlog: Backlog = Backlog(),
+  percent: Percent,
+  owed_to_rounds: Int = 0,  // In hundredths of a byte. It's negative when they're ahead.
+  round: Round? = none,
+  review: Review? = none,
+}
+
+pub fn encode(lesson: Lesson, allowance: Allowance, percent: Percent) -> Broadcast {
+  // This spares filling the whole limit just to find out.
+  if lesson.events.last() is some(last)
+      and link.first_slot_from(last.time, allowance) > transmitter.max_bytes {
+    fail TooLong {}
+  }
+
+  var planner = Planner { out: Transmitter(allowance), originals: lesson.strokes(), percent }
+  for event in lesson.events { planner.deliver(event) }
+
+  rough_by = planner.out.bytes.size
+  while planner.worst_flaw() is not none { _ = planner.use_spare(none) }
+
+  var out = take planner.out
+  exact_by = out.bytes.size
+  close(edit out)
+
+  Broadcast { stream: out.bytes, rough_by, exact_by }
+}
+
+// Sends a stroke's rough shape or an erasure, as soon as it's due and the link is free.
+fn Planner.deliver(edit self, event: Event) {
+  due = link.first_slot_from(event.time, @out.allowance)
+  while @use_spare(due) {}
+  @out.idle_until(due)
+
+  match event.action {
+    :draw(points) => {
+      main_points = outline.main_points(points)
+      @backlog.add_gaps(@out.drawn, points, main_points)
+      @out.draw(points, main_points)
+    }
+    :erase(id) => @out.erase(id)
+  }
+}
+
+// Sends one message for whichever side is behind. It returns false if that doesn't fit.
+fn Planner.use_spare(edit self, due: Slot?) -> Bool {
+  start = @out.bytes.size
+  is_rounds_turn = @owed_to_rounds > 0
+  is_sent = if is_rounds_turn {
+    @continue_round(due)
+  } else if @worst_flaw() is some(worst) {
+    @polish(worst, due)
+  } else if not @out.detailed.is_empty() {
+    @continue_review(due)
+  } else {
+    @continue_round(due)
+  }
+
+  @owed_to_rounds += (@out.bytes.size - start) * (@percent - if is_rounds_turn { 100 } else { 0 })
+  is_sent
+}
+
+// Returns the worst gap in a surviving stroke, and drops any of an erased one's that are before it.
+fn Planner.worst_flaw(edit self) -> Flaw? {
+  while @backlog.worst() is some(worst) {
+    if @out.surviving.has(worst.id) { return worst }
+    @backlog.remove_worst()
+  }
+
+  none
+}
+
+fn Planner.polish(edit self, worst: Flaw, due: Slot?) -> Bool {
+  Flaw { id, gap } = worst
+  furthest = Mark { index: gap.furthest, point: @originals[id][gap.furthest] }
+  if not @out.offer(:points(id, [furthest]), due) { return false }
+
+  @backlog.remove_worst()
+  @backlog.add_gaps(id, @originals[id], [gap.from, gap.furthest, gap.to])
+  true
+}
+
+// A new round is only kept once its first message has gone, so it covers every stroke before that.
+fn Planner.continue_round(edit self, due: Slot?) -> Bool {
+  var round = if @round is some(begun) and not begun.is_over { begun } else { Round(@out) }
+  if not round.step(edit @out, due) { return false }
+
+  @round = round
+  true
+}
+
+fn Planner.continue_review(edit self, due: Slot?) -> Bool {
+  var review = if @review is some(begun) and not begun.is_over(@out) { begun } else { Review(@out) }
+  if not review.step(edit @out, due) { return false }
+
+  @review = review
+  true
+}
+
+// Sends the closing copy, and the end.
+fn close(edit out: Transmitter) {
+  // The summary rounds its times up, so a pupil who tunes in at "exact by" may lose this message.
+  out.send(:tally(out.tally()))
+
+  var round = Round(out), review = Review(out)
+  while not round.is_over { _ = round.step(edit out, none) }
+  while not review.is_over(out) { _ = review.step(edit out, none) }
+  out.send(:end(out.tally()))
+}
