@@ -2,103 +2,19 @@
 // works in whole numbers, and shares none of the encoder's geometry, clock or choices.
 import cursor
 import random
+import ./classroom {
+  Edit, Ink, Milliseconds, Miss, Script, SlowRate, Timed, deeds_of, edited, lesson_text,
+  long_script, shortened,
+}
 import ./encoder
-import ./geometry { Offset, Point, Points }
+import ./geometry { Offset, Point }
 import ./lesson { Lesson }
 import ./link { Allowance }
 import ./message { Message }
-import ./model { Stride, Walk }
+import ./model { Walk }
 import ./view { Lag, VisibleStroke, WrongLesson }
 
-// ## Lessons
-
-type Milliseconds = Int where 0 <= it <= 4000
-
-// An erasure picks among the strokes on the board, and is left out if there are none.
-type Move = draw(Walk) | erase(pick: u8)
-type Script = List<(Milliseconds, Move)> where it.size <= 12
-
-type Deed = draw(Points) | erase(id: Int)
-data Timed { ms: Int, deed: Deed }
-
-fn deeds_of(script: [(Milliseconds, Move)]) -> List<Timed> {
-  var deeds = List<Timed>(), on_board = List<Int>(), drawn = 0, ms = 0
-  for (pause, move) in script {
-    ms += pause
-    match move {
-      :draw(walk) => {
-        deeds.push(Timed { ms, deed: :draw(walk.points()) })
-        on_board.push(drawn)
-        drawn += 1
-      }
-      :erase(pick) => if not on_board.is_empty() {
-        deeds.push(Timed { ms, deed: :erase(on_board.remove(Int(pick) % on_board.size)) })
-      }
-    }
-  }
-
-  deeds
-}
-
-// Returns 150 moves, mostly in bursts. A few strokes are long, and most are short.
-fn long_script(seed: u16) -> List<(Milliseconds, Move)> {
-  var rng = random.new(seed), script = List<(Milliseconds, Move)>()
-  for i in 0..150 {
-    pause = if rng.below(10) == 0 { rng.below(4001) } else { rng.below(20) }
-    size = if i % 50 == 0 { 300 } else { 1 + rng.below(12) }
-    walk = Walk { seed: u16(rng.below(1 << 16)), size, stride: Stride.all[rng.below(5)] }
-    script.push((pause, if i % 7 == 6 { :erase(u8(rng.below(256))) } else { :draw(walk) }))
-  }
-
-  script
-}
-
-fn Timed.line(self) -> Text {
-  time = "{@ms / 1000}.{(@ms % 1000).zero_pad(3)}"
-  match @deed {
-    :draw(points) => "{time} stroke " + points.map(point => "{point.x},{point.y}").join(" ")
-    :erase(id) => "{time} erase {id + 1}"
-  }
-}
-
-fn lesson_text(deeds: [Timed]) -> Text { deeds.map(deed => deed.line()).join("\n") }
-
-// ## The pupil's board
-
-data Ink {
-  points: Points,
-  arrivals: List<Int?>,  // For each point, how many messages it takes to bring it.
-  drawn_by: Int,
-  erased_by: Int? = none,
-}
-
-fn Ink.has(self, index: Int, messages: Int) -> Bool {
-  @arrivals[index] is some(needed) and needed <= messages
-}
-
-// A point that's missing, the points on either side of it that aren't, and its error in hundredths.
-data Miss { from: Int, index: Int, to: Int, error: Int }
-
-fn Ink.misses(self, messages: Int) -> List<Miss> {
-  var misses = List<Miss>(), from = 0
-  for to in 1..@points.size {
-    if not @has(to, messages) { continue }
-    for index in from + 1..to {
-      error = model.hundredths_off(@points[index], @points[from], @points[to])
-      misses.push(Miss { from, index, to, error })
-    }
-
-    from = to
-  }
-
-  misses
-}
-
-fn Ink.worst_miss(self, messages: Int) -> Miss? {
-  @misses(messages).min_by(miss => {
-    (-miss.error, miss.from, (miss.index - (miss.from + miss.to) / 2).abs())
-  })
-}
+// ## The next refinement
 
 // Returns the refinement that the rules ask for, given each stroke's worst point.
 fn next_refinement(inks: [Ink], worst: [Miss?]) -> Message? {
@@ -267,30 +183,6 @@ fn Run.look_around(self, times: Int, seed: u16) {
 
 // ## Comparing a stream with another lesson
 
-type Edit = swap_with_next | remove | repeat | advance | delay | move_point | add_point
-
-// Returns the deeds with a change to the one at `at`. They may no longer make a valid lesson.
-fn edited(take deeds: List<Timed>, change: Edit, at: Int, amount: Milliseconds) -> List<Timed> {
-  var others = deeds
-  match change {
-    :swap_with_next => if at + 1 < deeds.size {
-      others[at].deed = deeds[at + 1].deed
-      others[at + 1].deed = deeds[at].deed
-    }
-    :remove => _ = others.remove(at)
-    :repeat => others.insert(at, deeds[at])
-    :advance => for edit timed in others[..at + 1] { timed.ms = max(timed.ms - amount, 0) }
-    :delay => for edit timed in others[at..] { timed.ms += amount }
-    :move_point => if edit others[at].deed is :draw(points) {
-      index = amount % points.size
-      points[index].x = ~points[index].x
-    }
-    :add_point => if edit others[at].deed is :draw(points) { points.push(geometry.origin) }
-  }
-
-  others
-}
-
 // Returns true if a pupil with the first `size` bytes of the stream gets these deeds in their
 // order, none before its time, and no point that isn't theirs. A whole stream has to bring them
 // all.
@@ -322,16 +214,6 @@ fn Run.could_tell(self, others: [Timed], size: Int) -> Bool {
 }
 
 // ## The tests
-
-type SlowRate = Int where 1 <= it <= 100
-
-// The strokes are short, so that many lessons can be tried.
-fn shortened(script: Script) -> List<(Milliseconds, Move)> {
-  script.map(((pause, move)) => {
-    :draw(walk) = move else return (pause, move)
-    (pause, Move.draw(Walk { ..walk, size: (walk.size - 1) % 40 + 1 }))
-  })
-}
 
 test "every message keeps the rules" (script: Script, rate: SlowRate, seed: u16) {
   run = watch(deeds_of(shortened(script)), rate)
