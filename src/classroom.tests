@@ -103,6 +103,12 @@ pub fn Ink.has(self, index: Int, messages: Int) -> Bool {
   @arrivals[index] is some(needed) and needed <= messages
 }
 
+pub fn Ink.is_on_board(self, messages: Int) -> Bool {
+  @drawn_by <= messages and not (@erased_by is some(by) and by <= messages)
+}
+
+pub fn Ink.main_count(self) -> Int { @arrivals.count(arrival => arrival == @drawn_by) }
+
 // A point that's missing, the points on either side of it that aren't, and its error in hundredths.
 pub data Miss { from: Int, index: Int, to: Int, error: Int }
 
