@@ -37,10 +37,24 @@ pub data Tally { drawn: Size, surviving: Size, allowance: Allowance }
 
 // Some of a stroke's main points, which come straight after `earlier` others.
 pub data Shape { marks: Marks, earlier: Size = 0, is_last: Bool = true }
-  where earlier > 0 or marks[0].index == 0
+  where can_be_shape(marks, earlier)
+
+// A shape starts at its stroke's first point, and that stroke's size has to be a Size.
+fn can_be_shape(marks: Marks, earlier: Size) -> Bool {
+  (earlier > 0 or marks[0].index == 0) and marks[marks.size - 1].index < 1 << 56
+}
 
 // Points of one stroke, in the order that the pen visited them.
 pub type Marks = List<Mark> where it.size > 0
+
+// Returns how many strokes must have been drawn, at least, for it to be true.
+pub fn Fact.strokes_drawn(self) -> Int {
+  match self {
+    :idle => 0
+    :tally(tally) | :end(tally) => tally.drawn
+    :gone(_, id) | :shape(id, _) | :points(id, _) => id + 1
+  }
+}
 
 // ## Writing
 
@@ -115,13 +129,11 @@ fn read_from(edit input: Cursor) -> Fact? {
     1 => :tally(try read_tally(edit input, n))
     2 => :end(try read_tally(edit input, n))
     3 => :gone(n, try StrokeId.of(n + read_size(edit input)))
-    4 => :shape(n, Shape { marks: try read_trail(edit input, 0) })
+    4 => :shape(n, try read_shape(edit input, 0, 0, true))
     5 => {
       place = read_size(edit input)
       index = read_size(edit input)
-      if place < 2 and index > 0 { return none }
-      marks = try read_trail(edit input, index)
-      :shape(n, Shape { marks, earlier: place / 2, is_last: place % 2 == 1 })
+      :shape(n, try read_shape(edit input, index, place / 2, place % 2 == 1))
     }
     6 => {
       index = read_size(edit input)
@@ -139,9 +151,12 @@ fn read_tally(edit input: Cursor, drawn: Size) -> Tally? {
   Tally { drawn, surviving, allowance: try Allowance.of(read_size(edit input)) }
 }
 
-fn read_trail(edit input: Cursor, first_index: Size) -> Marks? {
-  claim if succeeds and result is some(marks) { marks[0].index == first_index }
+fn read_shape(edit input: Cursor, first_index: Size, earlier: Size, is_last: Bool) -> Shape? {
+  marks = try read_trail(edit input, first_index)
+  if can_be_shape(marks, earlier) { Shape { marks, earlier, is_last } } else { none }
+}
 
+fn read_trail(edit input: Cursor, first_index: Size) -> Marks? {
   steps = read_size(edit input)
   var pen = Mark { index: first_index, point: try read_point(edit input, geometry.origin) }
   var marks: List<Mark> = [pen]

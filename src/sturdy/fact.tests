@@ -54,6 +54,9 @@ test "bytes that make no sense aren't a fact" {
   expect read([1, 0, 0]) is none                          // No link has an allowance of 0.
   expect read([5, 0, 1, 0, 36]) is none                   // A shape starts at index 0.
   expect read([6, 1, 255, 255, 255, 255, 31, 0]) is none  // The point is off the board.
+
+  // Its last index is 2^56, so its size is one too many.
+  expect read(concat([[4, 1, 36], List.filled(7, u8(255)), [127, 36]])) is none
 }
 
 test "whatever is read can be written again" (bytes: List<u8>) {

@@ -21,9 +21,9 @@ pub data Run {
   rate: Allowance,
   stream: List<u8>,
   told: List<Told> = [],
-  inks: List<Ink> = [],      // Their counts of messages are positions in `told`, from 1.
+  inks: List<Ink> = [],           // Their counts of messages are positions in `told`, from 1.
   rounds: List<(Int, Int)> = [],  // The slots that each whole round starts and ends at.
-  closing: Int,              // The slot that the closing copy starts at.
+  closing: Int,                   // The slot that the closing copy starts at.
 }
 
 pub fn watch(take deeds: List<Timed>, rate: Allowance, percent: Percent) -> Run {
@@ -46,7 +46,9 @@ fn plain_event_sizes(recorded: Lesson, rate: Allowance) -> List<Int> {
   _ = input.varint()
   while not input.is_at_end() {
     start = input.position()
-    if message.read(edit input) is :stroke(_, _) | :erase(_) { sizes.push(input.position() - start) }
+    if message.read(edit input) is :stroke(_, _) | :erase(_) {
+      sizes.push(input.position() - start)
+    }
   }
 
   sizes
@@ -67,7 +69,13 @@ fn Run.split(edit self) -> Int {
     // Slots are only idle if they might be too few for a message with one point.
     if found.fact is :idle { expect due is some(next) and next - slot < 22 }
 
-    @told.push(Told { start: slot, end: slot + found.size, fact: found.fact, is_event: due == slot })
+    @told.push(Told {
+      start: slot,
+      end: slot + found.size,
+      fact: found.fact,
+      is_event: due == slot,
+    })
+
     if due == slot {
       expect found.size <= plain_sizes[delivered] + 8
       free = slot + found.size
@@ -84,7 +92,8 @@ fn Run.split(edit self) -> Int {
 // ## What the messages say
 
 fn Ink.marks(self, is_main: Bool) -> List<Mark> {
-  List.filled_by(@points.size, index => Mark { index, point: @points[index] })
+  List
+    .filled_by(@points.size, index => Mark { index, point: @points[index] })
     .filter(mark => (@arrivals[mark.index] == @drawn_by) == is_main)
 }
 
@@ -98,7 +107,8 @@ fn Run.check_facts(edit self) {
         :draw(points) => {
           expect told.fact is :shape(id, shape) and id == @inks.size and shape.is_last
           main = outline.main_points(points)
-          arrivals = List.filled_by(points.size, at => if main.has(at) { some(count) } else { none })
+          arrivals =
+            List.filled_by(points.size, at => if main.has(at) { some(count) } else { none })
           @inks.push(Ink { points, arrivals, drawn_by: count })
           worst.push(@inks[@inks.size - 1].worst_miss(count))
         }
@@ -171,7 +181,11 @@ fn Run.check_rounds(edit self) {
       }
       :shape(id, shape) => {
         expect id == next < until and shape.earlier == main_sent
-        (next, main_sent) = if shape.is_last { (id + 1, 0) } else { (id, main_sent + shape.marks.size) }
+        (next, main_sent) = if shape.is_last {
+          (id + 1, 0)
+        } else {
+          (id, main_sent + shape.marks.size)
+        }
       }
       else => if next >= until and start is some(slot) {
         @rounds.push((slot, told.end))
@@ -187,7 +201,9 @@ fn Run.check_rounds(edit self) {
 fn Run.finer_points(self, messages: Int) -> List<(Int, Int)> {
   var found = List<(Int, Int)>()
   for id, ink in @inks {
-    if ink.is_on_board(messages) { found += ink.marks(false).map(mark => (Int(id), Int(mark.index))) }
+    if ink.is_on_board(messages) {
+      found += ink.marks(false).map(mark => (Int(id), Int(mark.index)))
+    }
   }
 
   found
