@@ -7,7 +7,7 @@ pub fn list(view: View) -> Text {
   (caption(view) + view.strokes.map(stroke_line)).map(line => "{line}\n").join("")
 }
 
-// Returns one or two lines about the whole board.
+// Returns up to three lines about the whole board.
 pub fn caption(view: View) -> List<Text> {
   moment = if view.moment is some(time) { "At {time} s" } else { "At the end" }
   strokes = view.strokes.size.with_noun("stroke", "strokes")
@@ -21,6 +21,7 @@ pub fn caption(view: View) -> List<Text> {
   var lines: List<Text> = [
     "{moment}, after {view.bytes_received} bytes: {strokes}, {points}/{full_size} points, {error}",
   ]
+  if view.is_catching_up { lines.push("Catching up") }
   if view.lag is some(lag) and (lag.strokes > 0 or lag.erasures > 0) {
     late_strokes = lag.strokes.with_noun("stroke", "strokes")
     lines.push(

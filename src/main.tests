@@ -188,3 +188,83 @@ test "a sturdy stream that would be too long isn't written" with scenarios {
     expect read_file("out") is none
   })
 }
+
+const long_sample = """
+  1 stroke 0,0 10,1 20,0 30,1 40,0
+  2 stroke 0,50 20,70 40,50
+  12 erase 1
+  14 stroke 100,0 101,10 100,20 100,30
+  60 stroke 5,5
+  """
+
+const stroke_1 = "stroke 1 (5/5 points, error 0.00): 0,0 10,1 20,0 30,1 40,0"
+const stroke_2 = "stroke 2 (3/3 points, error 0.00): 0,50 20,70 40,50"
+
+fn with_sturdy_stream(scene: fn([u8])) {
+  with_tool(() => {
+    write_file("lesson", long_sample)
+    sent = run_command("encode lesson -a 500 --repeat 50 -o stream")
+    expect sent.exit_code == 0 and sent.stdout == "" and sent.stderr.contains("again")
+    scene(read_file_bytes("stream") else panic("encode wrote it"))
+  })
+}
+
+test "list recognizes a sturdy stream, whatever its first bytes are" with scenarios {
+  with_sturdy_stream(stream => {
+    shown = printed(["At 13.000 s, after 6500 bytes: 1 stroke, 3/3 points, error 0.00", stroke_2])
+    expect run_command("list stream --at 13") == shown
+
+    // The last two read as a whole plain stream with more after it, and as one that's cut short.
+    starts: List<List<u8>> = [[0], concat(["WB1", [20, 0]]), concat(["WB1", [20, 253, 255, 127]])]
+    for start in starts {
+      expect run_command("list - --at 13", input: start + stream[start.size..]) == shown
+    }
+  })
+}
+
+test "each view says that a pupil is catching up, and then what's still to arrive" with scenarios {
+  with_sturdy_stream(stream => {
+    write_file("heard", concat([stream[..5000], List.filled(5000, u8(0)), stream[10_000..]]))
+    caption: List<Str> = [
+      "At 19.000 s, after 9500 bytes: 2 strokes, 8/8 points, error 0.00",
+      "Catching up",
+      "Still to arrive: 1 stroke and 1 erasure",
+    ]
+    options = "heard --at 19 --lesson lesson"
+    expect run_command("list {options}") == printed(caption + [stroke_1, stroke_2])
+    expect run_command("draw {options}").stdout.ends_with(printed(caption).stdout)
+
+    picture = run_command("svg {options}").stdout
+    expect caption.all(line => picture.contains(">{line}<"))
+    expect picture.contains("<text y='688'>Still") and picture.contains(`height="748"`)
+  })
+}
+
+test "a recording is refused if nothing is sound, and cut short without its end" with scenarios {
+  with_sturdy_stream(stream => {
+    expect run_command("list -", input: List.filled(stream.size, u8(0)))
+      == failure(1, "that isn't a whiteboard stream")
+
+    cut_short = failure(1, "the stream is cut short")
+    caption = "At the end, after 6500 bytes: 1 stroke, 3/3 points, error 0.00"
+    expect run_command("list -", input: stream[..6500])
+      == CommandResult { ..cut_short, stdout: printed([caption, "Catching up", stroke_2]).stdout }
+    expect run_command("list - --at 0.5", input: stream[..6500]) == CommandResult {
+      ..cut_short,
+      stdout: "At 0.500 s, after 250 bytes: 0 strokes, 0/0 points, error 0.00\n",
+    }
+
+    // Only the first stroke is heard, so there's no telling what slot a moment is.
+    lone = concat([List.filled(500, u8(0)), stream[500..512]])
+    expect run_command("list -", input: lone).stdout.contains("stroke 1 (2/5 points")
+    expect run_command("list - --at 1", input: lone) == cut_short
+  })
+}
+
+test "another lesson is refused for a sturdy stream, whatever the moment" with scenarios {
+  with_sturdy_stream(_ => {
+    write_file("other", long_sample.replace("5,5", "5,6"))
+    expect run_command("list stream --at 1 --lesson other")
+      == failure(1, "the stream wasn't made from that lesson")
+  })
+}

@@ -22,7 +22,7 @@ pub fn draw(view: View) -> Text {
   }
 
   width = board_width + 2 * margin
-  height = bottom + 3 * line_height + 2 * margin
+  height = bottom + (max(caption.size, 2) + 1) * line_height + 2 * margin
   picture: Html = """
     <svg xmlns="http://www.w3.org/2000/svg" width="{width}" height="{height}" viewBox="{-margin} {-margin} {width} {height}">
     <rect x="{-margin}" y="{-margin}" width="{width}" height="{height}" fill="white"/>

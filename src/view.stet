@@ -4,6 +4,9 @@ import ./geometry { Bounds, Distance, Mark, Point, Points }
 import ./lesson { Lesson, Seconds, StrokeId }
 import ./link
 import ./playback { Playback }
+import ./sturdy/hearing
+import ./sturdy/pupil { Pupil }
+import ./sturdy/recording { Recording }
 
 pub data View {
   moment: Seconds?,  // None once the whole stream has arrived.
@@ -12,6 +15,10 @@ pub data View {
   lag: Lag?,       // Only the lesson can tell this.
   frame: Bounds?,  // Around the whole stream's strokes, so that different moments line up.
   is_cut_short: Bool,
+
+  // The pupil has missed some of a sturdy stream, and isn't yet sure which strokes are on the
+  // board.
+  is_catching_up: Bool = false,
 }
 
 pub data VisibleStroke {
@@ -21,7 +28,7 @@ pub data VisibleStroke {
   error: Distance,
 
   // Some of the teacher's points are unknown, so the true error may be larger. That happens without
-  // the lesson, if the stroke is erased or the stream is cut short before they're sent.
+  // the lesson, if the stroke is erased or the stream is cut short before they arrive.
   is_lower_bound: Bool,
 }
 
@@ -32,7 +39,43 @@ pub data WrongLesson {}
 
 // Errors are measured against `lesson`, or without one, against all that the stream ever delivers.
 pub fn at(stream: [u8], moment: Seconds?, lesson: Lesson?) -> View {
-  whole = playback.play(stream, none)
+  // A sturdy stream's first bytes may be anything, so only a whole plain stream is sure to be one.
+  whole = playback.play(stream, none) catch e {
+    return of_sturdy(recording.open(stream) else fail e, moment, lesson)
+  }
+
+  if whole.is_cut_short and recording.open(stream) is some(sturdy) {
+    return of_sturdy(sturdy, moment, lesson)
+  }
+
+  of_plain(stream, whole, moment, lesson)
+}
+
+// Returns the furthest that any point of `original` is from the line that stands in for it in
+// `shown`. Both are in order of index, and have the same ends.
+fn error_of(shown: [Mark], original: [Mark]) -> Distance {
+  var error: Distance = 0, next = 0
+  for mark in original {
+    if mark.index == shown[next].index {
+      next += 1
+    } else {
+      error = max(
+        error,
+        geometry.distance_to_segment(mark.point, shown[next - 1].point, shown[next].point),
+      )
+    }
+  }
+
+  error
+}
+
+fn every_mark(points: Points) -> List<Mark> {
+  List.filled_by(points.size, index => Mark { index, point: points[index] })
+}
+
+// ## A plain stream
+
+fn of_plain(stream: [u8], whole: Playback, moment: Seconds?, lesson: Lesson?) -> View {
   now = playback.play(stream, moment)
   originals = if lesson is some(known) {
     if not could_tell(whole, known) { fail WrongLesson {} }
@@ -63,24 +106,6 @@ pub fn at(stream: [u8], moment: Seconds?, lesson: Lesson?) -> View {
   }
 }
 
-// Returns the furthest that any point of `original` is from the line that stands in for it in
-// `shown`. Both are in order of index, and have the same ends.
-fn error_of(shown: [Mark], original: [Mark]) -> Distance {
-  var error: Distance = 0, next = 0
-  for mark in original {
-    if mark.index == shown[next].index {
-      next += 1
-    } else {
-      error = max(
-        error,
-        geometry.distance_to_segment(mark.point, shown[next - 1].point, shown[next].point),
-      )
-    }
-  }
-
-  error
-}
-
 // Returns true if the stream brings the lesson's strokes and erasures in their order, and none
 // before its time. One that's cut short only has to bring the first of them.
 fn could_tell(whole: Playback, lesson: Lesson) -> Bool {
@@ -106,10 +131,6 @@ fn is_drawn_from(stroke: Stroke, original: Points) -> Bool {
     and stroke.marks().all(mark => mark.point == original[mark.index])
 }
 
-fn every_mark(points: Points) -> List<Mark> {
-  List.filled_by(points.size, index => Mark { index, point: points[index] })
-}
-
 // The stream has to tell the lesson, so that what has arrived is the first of its events.
 fn lag(lesson: Lesson, now: Playback, moment: Seconds?) -> Lag {
   var late = Lag { strokes: 0, erasures: 0 }
@@ -119,6 +140,64 @@ fn lag(lesson: Lesson, now: Playback, moment: Seconds?) -> Lag {
       :draw(_) => late.strokes += 1
       :erase(_) => late.erasures += 1
     }
+  }
+
+  late
+}
+
+// ## A sturdy stream
+
+fn of_sturdy(sturdy: Recording, moment: Seconds?, lesson: Lesson?) -> View {
+  heard = hearing.play(sturdy, moment, lesson)
+  originals = if lesson is some(known) {
+    known.strokes().map(every_mark)
+  } else {
+    heard.whole.inks.map(ink => ink.marks())
+  }
+
+  var strokes = List<VisibleStroke>()
+  for id, ink in heard.now.inks {
+    full_size = ink.full_size else continue
+    if ink.is_erased() { continue }
+
+    marks = ink.marks()
+    strokes.push(VisibleStroke {
+      id,
+      points: marks.map(mark => mark.point),
+      full_size,
+      error: error_of(marks, originals[id]),
+      is_lower_bound: originals[id].size < full_size,
+    })
+  }
+
+  View {
+    moment,
+    strokes,
+    bytes_received: heard.bytes_received,
+    lag: lesson.map(known => difference(known, heard.now, moment)),
+    frame: geometry.bounds(heard.whole.inks.flat_map(ink => ink.marks().map(mark => mark.point))),
+    is_cut_short: heard.is_cut_short,
+    is_catching_up: not heard.now.is_sure,
+  }
+}
+
+// Compares the two boards, since a pupil who missed both a stroke and its erasure waits for
+// neither.
+fn difference(lesson: Lesson, pupil: Pupil, moment: Seconds?) -> Lag {
+  var is_on_board = List<Bool>()
+  for event in lesson.events {
+    if moment is some(time) and event.time > time { break }
+    match event.action {
+      :draw(_) => is_on_board.push(true)
+      :erase(id) => is_on_board[id] = false
+    }
+  }
+
+  var late = Lag { strokes: 0, erasures: 0 }
+  for id, teacher_has in is_on_board {
+    pupil_has = pupil.inks.get(id) is some(ink) and ink.is_shown()
+    if teacher_has and not pupil_has { late.strokes += 1 }
+    if pupil_has and not teacher_has { late.erasures += 1 }
   }
 
   late

@@ -7,7 +7,7 @@ import ./fact { Fact }
 import ./frame { Frame }
 
 pub type Recording {
-  bytes: [u8],
+  pub readonly bytes: [u8],
   pub readonly allowance: Allowance?,  // It's none if every tally is lost.
 }
 

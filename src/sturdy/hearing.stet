@@ -1,0 +1,53 @@
+// Plays a sturdy stream's recording, to find what a pupil has by a moment, and by its end.
+import ../lesson { Lesson, Seconds }
+import ../link { Allowance }
+import ../message { ReadError }
+import ../view { WrongLesson }
+import ./pupil { Pupil }
+import ./recording { Recording }
+import ./witness { Witness }
+
+pub data Hearing {
+  now: Pupil,
+  whole: Pupil,
+  bytes_received: Size,  // The recording's slots that have ended, heard or not.
+  is_cut_short: Bool,    // Its end is never heard.
+}
+
+// With no moment, `now` is the same as `whole`.
+pub fn play(recording: Recording, moment: Seconds?, lesson: Lesson?) -> Hearing {
+  last_slot = if moment is some(time) {
+    link.slots_ended_by(time, allowance_of(recording))
+  } else {
+    Int.max_value()
+  }
+
+  var witness: Witness? = if lesson is some(known) {
+    Witness(known, recording.allowance)
+  } else {
+    none
+  }
+
+  var whole = Pupil(), now: Pupil? = none
+  has_ended = recording.listen([], (slots, news) => {
+    if now is none and slots > last_slot { now = whole }
+    if news is some(told) { whole.hear(told) } else { whole.miss() }
+    if edit witness is some(teacher) {
+      told = news else return teacher.miss()
+      if not teacher.accepts(told, slots) { fail WrongLesson {} }
+    }
+  })
+
+  Hearing {
+    now: now else whole,
+    whole,
+    bytes_received: min(last_slot, recording.bytes.size),
+    is_cut_short: not has_ended,
+  }
+}
+
+// The end gives the allowance, so a recording that lacks it is cut short, like a plain stream that
+// stops in its header.
+fn allowance_of(recording: Recording) -> Allowance {
+  recording.allowance else fail ReadError.cut_short
+}
