@@ -129,7 +129,7 @@ fn Lesson.erase(edit self, time: Seconds, words: [Str]) {
   }
 }
 
-fn parse_time(word: Str) -> Seconds? { Seconds.of(try Thousandths.read(word)) }
+pub fn parse_time(word: Str) -> Seconds? { Seconds.of(try Thousandths.read(word)) }
 
 fn parse_point(word: Str) -> Point? {
   (x, some(y)) = word.cut(',') else return none

@@ -11,9 +11,10 @@ import ./listing
 import ./message { ReadError }
 import ./receiver { StreamError }
 import ./sturdy/broadcast { Percent }
+import ./sturdy/outages { Outages }
 import ./sturdy/transmitter
 import ./svg
-import ./view { View, WrongLesson }
+import ./view { NotSturdy, View, WrongLesson }
 
 // Sends a teacher's pen strokes over a very slow link: rough shapes first, and then refinements.
 type Command =
@@ -31,17 +32,25 @@ data EncodeOptions {
 data ViewOptions {
   at: Seconds?,       // the moment to show, if not the end
   lesson: cli.File?,  // the original, to measure the error against
+  miss: Outages?,     // times when the pupil hears nothing of a sturdy stream, as in 0-4.5,10-20
 }
 
 data DrawOptions {
   at: Seconds?,         // the moment to show, if not the end
   lesson: cli.File?,    // the original, to measure the error against
+  miss: Outages?,       // times when the pupil hears nothing of a sturdy stream, as in 0-4.5,10-20
   width: Columns = 80,  // the picture's width in characters
 }
 
 Command is cli.Cli
-ViewOptions is cli.Cli { at as "--at SECONDS", lesson as "--lesson LESSON" }
-DrawOptions is cli.Cli { at as "--at SECONDS", lesson as "--lesson LESSON" }
+
+ViewOptions is cli.Cli {
+  at as "--at SECONDS", lesson as "--lesson LESSON", miss as "--miss FROM-TO"
+}
+
+DrawOptions is cli.Cli {
+  at as "--at SECONDS", lesson as "--lesson LESSON", miss as "--miss FROM-TO"
+}
 
 EncodeOptions is cli.Cli {
   allowance as "-a --allowance BYTES", out as "-o --out STREAM", repeat as "--repeat PERCENT"
@@ -68,15 +77,15 @@ fn run(command: Command) {
       encode(lesson.path(), options.allowance, options.repeat, options.out.path())
     }
     :list(stream, options) => {
-      seen = read_view(stream.path(), options.at, options.lesson?.path())
+      seen = read_view(stream.path(), options.at, options.lesson?.path(), options.miss)
       print_view(seen, listing.list(seen))
     }
     :draw(stream, options) => {
-      seen = read_view(stream.path(), options.at, options.lesson?.path())
+      seen = read_view(stream.path(), options.at, options.lesson?.path(), options.miss)
       print_view(seen, braille.draw(seen, options.width))
     }
     :svg(stream, options) => {
-      seen = read_view(stream.path(), options.at, options.lesson?.path())
+      seen = read_view(stream.path(), options.at, options.lesson?.path(), options.miss)
       print_view(seen, svg.draw(seen))
     }
   }
@@ -140,15 +149,18 @@ fn summary(lesson: Lesson, stream: [u8], rough_by: Int, exact_by: Int, rate: All
   "{strokes} in {stream.size} bytes: all there by {rough} s, and exact by {exact} s"
 }
 
-fn read_view(stream_path: Path?, moment: Seconds?, lesson_path: Path?) -> View {
+fn read_view(stream_path: Path?, moment: Seconds?, lesson_path: Path?, missed: Outages?) -> View {
   stream = read_input(stream_path)
   original: Lesson? = if lesson_path is some(path) { parse_lesson(read_input(path)) } else { none }
-  view.at(stream, moment, original) catch e {
+  view.at(stream, moment, original, missed) catch e {
     message = match e {
       ReadError(error) => error.message
       StreamError(error) => error.message
       BoardError(error) => error.message
       WrongLesson(_) => "the stream wasn't made from that lesson"
+      NotSturdy(_) => {
+        fail Failure { exit_code: cant_start, message: "--miss needs a stream made with --repeat" }
+      }
     }
 
     fail Failure { exit_code: invalid_input, message }

@@ -268,3 +268,51 @@ test "another lesson is refused for a sturdy stream, whatever the moment" with s
       == failure(1, "the stream wasn't made from that lesson")
   })
 }
+
+test "--miss shows a pupil who heard nothing at those times" with scenarios {
+  with_sturdy_stream(_ => {
+    expect run_command("list stream --at 19 --miss 0-20 --lesson lesson") == printed([
+      "At 19.000 s, after 9500 bytes: 0 strokes, 0/0 points, error 0.00",
+      "Catching up",
+      "Still to arrive: 2 strokes and 0 erasures",
+    ])
+    expect run_command("list stream --at 19 --miss 0-4.5,10-20 --lesson lesson") == printed([
+      "At 19.000 s, after 9500 bytes: 2 strokes, 8/8 points, error 0.00",
+      "Catching up",
+      "Still to arrive: 1 stroke and 1 erasure",
+      stroke_1,
+      stroke_2,
+    ])
+    expect run_command("list stream --at 30 --miss 0-4.5,10-20 --lesson lesson") == printed([
+      "At 30.000 s, after 15000 bytes: 2 strokes, 7/7 points, error 0.00",
+      stroke_2,
+      "stroke 3 (4/4 points, error 0.00): 100,0 101,10 100,20 100,30",
+    ])
+    expect run_command("{each("draw", "svg")} stream --at 19 --miss 0-20").stdout
+      .contains("Catching up")
+  })
+}
+
+test "a pupil who misses the end is cut short" with scenarios {
+  with_sturdy_stream(_ => {
+    expect run_command("list stream --at 13 --miss 0-99") == CommandResult {
+      ..failure(1, "the stream is cut short"),
+      stdout: "At 13.000 s, after 6500 bytes: 0 strokes, 0/0 points, error 0.00\nCatching up\n",
+    }
+  })
+}
+
+test "--miss needs rising times and a sturdy stream" with scenarios {
+  with_sturdy_stream(_ => {
+    refused = run_command("list stream --miss {each("2-2", "1-2,4-3", "5")}")
+    expect refused.exit_code == 2 and refused.stdout == "" and refused.stderr.contains("--miss")
+
+    // A plain stream that's whole, one that's cut short, and one that breaks the format.
+    for plain in [concat(["WB1", [20, 0]]), concat(["WB1", [20]]), concat(["WB1", [20, 2]])] {
+      expect run_command("list - --miss 1-2", input: plain)
+        == failure(2, "--miss needs a stream made with --repeat")
+    }
+
+    expect run_command("list lesson --miss 1-2") == failure(1, "that isn't a whiteboard stream")
+  })
+}

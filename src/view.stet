@@ -5,6 +5,7 @@ import ./lesson { Lesson, Seconds, StrokeId }
 import ./link
 import ./playback { Playback }
 import ./sturdy/hearing
+import ./sturdy/outages { Outages }
 import ./sturdy/pupil { Pupil }
 import ./sturdy/recording { Recording }
 
@@ -37,17 +38,23 @@ pub data Lag { strokes: Int, erasures: Int }
 
 pub data WrongLesson {}
 
+// Only a sturdy stream can be shown with some of it missed.
+pub data NotSturdy {}
+
 // Errors are measured against `lesson`, or without one, against all that the stream ever delivers.
-pub fn at(stream: [u8], moment: Seconds?, lesson: Lesson?) -> View {
+pub fn at(stream: [u8], moment: Seconds?, lesson: Lesson?, missed: Outages? = none) -> View {
   // A sturdy stream's first bytes may be anything, so only a whole plain stream is sure to be one.
   whole = playback.play(stream, none) catch e {
-    return of_sturdy(recording.open(stream) else fail e, moment, lesson)
+    if recording.open(stream) is some(sturdy) { return of_sturdy(sturdy, moment, lesson, missed) }
+    if missed is not none and stream.starts_with(link.magic) { fail NotSturdy {} }
+    fail e
   }
 
   if whole.is_cut_short and recording.open(stream) is some(sturdy) {
-    return of_sturdy(sturdy, moment, lesson)
+    return of_sturdy(sturdy, moment, lesson, missed)
   }
 
+  if missed is not none { fail NotSturdy {} }
   of_plain(stream, whole, moment, lesson)
 }
 
@@ -147,8 +154,8 @@ fn lag(lesson: Lesson, now: Playback, moment: Seconds?) -> Lag {
 
 // ## A sturdy stream
 
-fn of_sturdy(sturdy: Recording, moment: Seconds?, lesson: Lesson?) -> View {
-  heard = hearing.play(sturdy, moment, lesson)
+fn of_sturdy(sturdy: Recording, moment: Seconds?, lesson: Lesson?, missed: Outages?) -> View {
+  heard = hearing.play(sturdy, moment, lesson, missed)
   originals = if lesson is some(known) {
     known.strokes().map(every_mark)
   } else {

@@ -3,6 +3,7 @@ import ../lesson { Lesson, Seconds }
 import ../link { Allowance }
 import ../message { ReadError }
 import ../view { WrongLesson }
+import ./outages { Outages }
 import ./pupil { Pupil }
 import ./recording { Recording }
 import ./witness { Witness }
@@ -15,7 +16,8 @@ pub data Hearing {
 }
 
 // With no moment, `now` is the same as `whole`.
-pub fn play(recording: Recording, moment: Seconds?, lesson: Lesson?) -> Hearing {
+pub fn play(recording: Recording, moment: Seconds?, lesson: Lesson?, missed: Outages?) -> Hearing {
+  spans = if missed is some(times) { times.spans(allowance_of(recording)) } else { [] }
   last_slot = if moment is some(time) {
     link.slots_ended_by(time, allowance_of(recording))
   } else {
@@ -29,7 +31,7 @@ pub fn play(recording: Recording, moment: Seconds?, lesson: Lesson?) -> Hearing 
   }
 
   var whole = Pupil(), now: Pupil? = none
-  has_ended = recording.listen([], (slots, news) => {
+  has_ended = recording.listen(spans, (slots, news) => {
     if now is none and slots > last_slot { now = whole }
     if news is some(told) { whole.hear(told) } else { whole.miss() }
     if edit witness is some(teacher) {

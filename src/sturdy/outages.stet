@@ -1,0 +1,37 @@
+// The times when a pupil hears nothing, as `--miss` gives them: 0-4.5,10-20
+import ../lesson { Seconds }
+import ../link { Allowance }
+import ./recording { Span }
+
+pub data Outage { from: Seconds, to: Seconds } where from < to
+
+// They may overlap, and come in any order.
+pub data Outages { all: List<Outage> }
+
+pub Outages is Shown {
+  fn text(self) -> Text { @all.map(outage => "{outage.from}-{outage.to}").join(",") }
+}
+
+pub Outages is FromText {
+  misfit = "has to be FROM-TO in seconds, with FROM below TO, and commas between several"
+
+  fn read(text: Str) -> Outages? {
+    var all = List<Outage>()
+    for word in text.split(',') {
+      (start, some(end)) = word.cut('-') else return none
+      (from, to) = (try lesson.parse_time(start), try lesson.parse_time(end))
+      if from >= to { return none }
+      all.push(Outage { from, to })
+    }
+
+    Outages { all }
+  }
+}
+
+// Returns the slots that overlap each outage, even in part.
+pub fn Outages.spans(self, allowance: Allowance) -> List<Span> {
+  @all.map(outage => Span {
+    start: link.slots_ended_by(outage.from, allowance),
+    end: link.first_slot_from(outage.to, allowance),
+  })
+}
