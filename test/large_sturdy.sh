@@ -1,0 +1,38 @@
+#!/bin/sh
+# Runs the longest sturdy streams through the built program, and one that's a byte too long.
+set -eu
+
+# Two hours of writing without a break: 10,000 strokes of 100 points, with a tenth of them erased.
+awk 'BEGIN {
+  for (n = 1; n <= 10000; n++) {
+    printf "%.1f stroke", n * 0.7
+    for (i = 0; i < 100; i++) printf " %d,%d", n * 37 % 4000 + i + 20 * sin(i / 5), n % 3000 + 30 * cos(i / 7 + n)
+    print ""
+    if (n % 10 == 0) printf "%.1f erase %d\n", n * 0.7, n - 3
+  }
+}' > long
+"$PROGRAM" encode long --allowance 50 --out plain
+"$PROGRAM" list plain | tail -n +2 > expected
+
+# A pupil who only hears the closing copy ends with the same board as one on a sound link.
+"$PROGRAM" encode long --allowance 13000 --repeat 25 --out stream 2> summary
+exact_by=$(sed 's/.*exact by \([0-9.]*\) s.*/\1/' summary)
+"$PROGRAM" list stream --miss "0-$exact_by" --lesson long > listed
+tail -n +2 listed | cmp - expected
+
+"$PROGRAM" draw stream --at 5000 --miss 10-4999 > drawn
+grep -q '^Catching up' drawn
+"$PROGRAM" svg stream > drawn
+test "$(grep -c '^<path' drawn)" -eq 9000
+
+# At 1,000 bytes a second, this dot takes 8 bytes and the closing copy 35.
+echo '99999.957 stroke 0,0' > longest
+"$PROGRAM" encode longest --allowance 1000 --repeat 10 --out stream
+test "$(wc -c < stream)" -eq 100000000
+"$PROGRAM" list stream --lesson longest | grep -q '^stroke 1 '
+
+code=0
+echo '99999.958 stroke 0,0' | "$PROGRAM" encode - --allowance 1000 --repeat 10 --out refused 2> log || code=$?
+test $code -eq 2
+grep -q 'too long' log
+test ! -e refused
