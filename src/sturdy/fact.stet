@@ -59,15 +59,13 @@ pub fn Fact.strokes_drawn(self) -> Int {
 // ## Writing
 
 pub fn put(edit out: List<u8>, fact: Fact) {
-  require if fact is :gone(first, last) { first <= last }
-
   match fact {
     :idle => put_head(edit out, 0, 0)
     :tally(tally) => put_tally(edit out, 1, tally)
     :end(tally) => put_tally(edit out, 2, tally)
     :gone(first, last) => {
       put_head(edit out, 3, first)
-      put_size(edit out, last - first)
+      put_size(edit out, Size.of(last - first) else panic("a run has a stroke"))
     }
     :shape(id, shape) => {
       if shape.earlier == 0 and shape.is_last {
