@@ -2,11 +2,12 @@
 // between them are shared between rounds and polishing.
 import ../backlog { Backlog, Flaw }
 import ../geometry { Mark, Points }
-import ../lesson { Event, Lesson }
+import ../lesson { Event, Lesson, board_after }
 import ../link { Allowance, Slot }
 import ../outline
 import ./repeats { Review, Round }
 import ./transmitter { TooLong, Transmitter }
+import ./truth
 
 // The rounds' share of the spare bytes.
 pub type Percent = Int where 10 <= it <= 90, "has to be from 10 to 90"
@@ -20,23 +21,34 @@ pub data Broadcast {
 
 type Planner {
   out: Transmitter,
-  originals: List<Points>,  // Every stroke of the lesson, by id.
+  originals: List<Points> = [],  // The strokes that have been sent, by id.
   backlog: Backlog = Backlog(),
   percent: Percent,
   owed_to_rounds: Int = 0,  // In hundredths of a byte. It's negative when they're ahead.
   round: Round? = none,
   review: Review? = none,
 }
+  claim @originals == @out.board.map(drawing => drawing.points)
+  claim every flaw in @backlog.flaws() {
+    flaw.id < @originals.size and flaw.gap.to < @originals[flaw.id].size
+  }
 
 pub fn encode(lesson: Lesson, allowance: Allowance, percent: Percent) -> Broadcast {
+  claim if succeeds { result.stream.size <= 100_000_000 }
+
   // This spares filling the whole limit just to find out.
   if lesson.events.last() is some(last)
       and link.first_slot_from(last.time, allowance) > transmitter.max_bytes {
     fail TooLong {}
   }
 
-  var planner = Planner { out: Transmitter(allowance), originals: lesson.strokes(), percent }
-  for event in lesson.events { planner.deliver(event) }
+  var planner = Planner { out: Transmitter(allowance), percent }
+  for done, event in lesson.events {
+    // So each fact is true of the teacher's own board, after the events that have been sent.
+    invariant planner.out.board == board_after(lesson.events[..done])
+
+    planner.deliver(event, proof_only(lesson.events[..done]))
+  }
 
   rough_by = planner.out.bytes.size
   while planner.worst_flaw() is not none { _ = planner.use_spare(none) }
@@ -49,23 +61,38 @@ pub fn encode(lesson: Lesson, allowance: Allowance, percent: Percent) -> Broadca
 }
 
 // Sends a stroke's rough shape or an erasure, as soon as it's due and the link is free.
-fn Planner.deliver(edit self, event: Event) {
-  due = link.first_slot_from(event.time, @out.allowance)
-  while @use_spare(due) {}
-  @out.idle_until(due)
+fn Planner.deliver(edit self, event: Event, earlier: ProofOnly<List<Event>>) {
+  proved require @out.board == board_after(earlier) and lesson.can_follow(earlier, event)
+  claim if succeeds { @out.board == board_after(earlier + [event]) }
 
+  // Rule 8. It doesn't arrive before it was made.
+  claim if succeeds { event.time.units * @out.allowance < 1000 * @out.bytes.size }
+
+  @fill_until(link.first_slot_from(event.time, @out.allowance))
   match event.action {
     :draw(points) => {
       main_points = outline.main_points(points)
       @backlog.add_gaps(@out.drawn, points, main_points)
+      @originals.push(points)
       @out.draw(points, main_points)
     }
     :erase(id) => @out.erase(id)
   }
 }
 
+fn Planner.fill_until(edit self, due: Slot) {
+  // Rule 2. The link is free exactly when it would have been with no repeats or polish at all.
+  claim if succeeds { @out.bytes.size == max(old @out.bytes.size, due) }
+  claim @out.has_only_sent(old @out, due)
+
+  while @use_spare(due) {}
+  @out.idle_until(due)
+}
+
 // Sends one message for whichever side is behind. It returns false if that doesn't fit.
 fn Planner.use_spare(edit self, due: Slot?) -> Bool {
+  claim @out.has_only_sent(old @out, due)
+
   start = @out.bytes.size
   is_rounds_turn = @owed_to_rounds > 0
   is_sent = if is_rounds_turn {
@@ -84,6 +111,11 @@ fn Planner.use_spare(edit self, due: Slot?) -> Bool {
 
 // Returns the worst gap in a surviving stroke, and drops any of an erased one's that are before it.
 fn Planner.worst_flaw(edit self) -> Flaw? {
+  claim identical(@out, old @out)
+  claim if result is some(worst) {
+    @backlog.flaws().first() == worst and truth.survives(@out.board, worst.id)
+  }
+
   while @backlog.worst() is some(worst) {
     if @out.surviving.has(worst.id) { return worst }
     @backlog.remove_worst()
@@ -93,6 +125,9 @@ fn Planner.worst_flaw(edit self) -> Flaw? {
 }
 
 fn Planner.polish(edit self, worst: Flaw, due: Slot?) -> Bool {
+  proved require @backlog.flaws().first() == worst and truth.survives(@out.board, worst.id)
+  claim @out.has_only_sent(old @out, due)
+
   Flaw { id, gap } = worst
   furthest = Mark { index: gap.furthest, point: @originals[id][gap.furthest] }
   if not @out.offer(:points(id, [furthest]), due) { return false }

@@ -27,6 +27,8 @@ pub fn Round.new(out: Transmitter) -> Round { Round { until: out.drawn } }
 
 // Sends the round's next message, and returns false if that doesn't fit before slot `due`.
 pub fn Round.step(edit self, edit out: Transmitter, due: Slot?) -> Bool {
+  claim out.has_only_sent(old out, due)
+
   if @next >= @until or @untallied == shapes_per_tally {
     if not out.offer(:tally(out.tally()), due) { return false }
     @untallied = 0
@@ -45,6 +47,8 @@ pub fn Round.step(edit self, edit out: Transmitter, due: Slot?) -> Bool {
 // Sends as much of a rough shape as fits. If it had to go whole, one long shape could hold up the
 // round for as long as the teacher left only short gaps.
 fn Round.send_shape(edit self, edit out: Transmitter, due: Slot?) -> Bool {
+  claim out.has_only_sent(old out, due)
+
   id = @next
   main = copy (out.surviving.get(id) else panic("the round is at a surviving stroke")).main
   earlier = if @in_part is some((begun, count)) and begun == id { count } else { 0 }
@@ -81,6 +85,8 @@ fn Review.stroke(self, out: Transmitter) -> StrokeId? {
 
 // Sends the next few points, and returns false if not even one fits before slot `due`.
 pub fn Review.step(edit self, edit out: Transmitter, due: Slot?) -> Bool {
+  claim out.has_only_sent(old out, due)
+
   id = @stroke(out) else panic("the review isn't over")
   finer = (out.surviving.get(id) else panic("a detailed stroke survives")).finer
   done = if id == @next { @done } else { 0 }
