@@ -43,4 +43,19 @@ pub fn read(stream: [u8], slot: Size) -> Frame? {
   Frame { fact: try fact.read(stream[slot + 1..check_at]), size }
 }
 
+// Changing any one byte of a sound frame, after its size, makes it unsound.
+pub proof fn shows_change(stream: [u8], slot: Size, at: Size, byte: u8) {
+  require read(stream, slot) is some(frame) and slot < at < slot + frame.size and byte != stream[at]
+  claim read(stream.with_item_at(at, byte), slot) is none
+
+  spec check_at = slot + stream[slot] - check_size
+  if at < check_at {
+    crc.crc32_shows_change(u32.wrap(slot), stream[slot..check_at], at - slot, byte)
+    prove stream.with_item_at(at, byte)[slot..check_at]
+      == stream[slot..check_at].with_item_at(at - slot, byte)
+  } else {
+    prove stream.with_item_at(at, byte)[slot..check_at] == stream[slot..check_at]
+  }
+}
+
 fn check(slot: Size, bytes: [u8]) -> u32 { crc.crc32(u32.wrap(slot), bytes) }

@@ -1,4 +1,5 @@
 // Plays a sturdy stream's recording, to find what a pupil has by a moment, and by its end.
+import sorted
 import ../lesson { Lesson, Seconds }
 import ../link { Allowance }
 import ../message { ReadError }
@@ -17,6 +18,11 @@ pub data Hearing {
 
 // With no moment, `now` is the same as `whole`.
 pub fn play(recording: Recording, moment: Seconds?, lesson: Lesson?, missed: Outages?) -> Hearing {
+  // No recording can crash it or keep it going forever. The exception is a stroke of 2^48 points,
+  // which wouldn't fit in memory.
+  claim never panics except [sorted.SortedMap.count_one_more]
+  claim terminates
+
   spans = if missed is some(times) { times.spans(allowance_of(recording)) } else { [] }
   last_slot = if moment is some(time) {
     link.slots_ended_by(time, allowance_of(recording))

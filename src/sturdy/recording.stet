@@ -16,8 +16,13 @@ pub data Span { start: Slot, end: Slot }
 
 // Returns none if there's nothing sound in it.
 pub fn open(bytes: [u8]) -> Recording? {
+  claim never panics
+  claim terminates
+
   var found = try next_frame(bytes, 0)
   loop {
+    decreases bytes.size - found.0
+
     (start, frame) = found
     if frame.fact is :tally(tally) | :end(tally) {
       return Recording { bytes, allowance: tally.allowance }

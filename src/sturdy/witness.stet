@@ -18,6 +18,7 @@ pub type Witness {
   surviving: SortedSet<StrokeId> = SortedSet.new(),
   is_in_step: Bool = true,  // Just those have been sent, and the next will be heard.
 }
+  claim @drawn + @ahead.count(event => event.action is :draw(_)) == @strokes.size
 
 pub fn Witness.new(lesson: Lesson, allowance: Allowance?) -> Witness {
   Witness { ahead: lesson.events, allowance, strokes: lesson.strokes() }
@@ -29,6 +30,8 @@ pub fn Witness.miss(edit self) { @is_in_step = false }
 pub fn Witness.accepts(edit self, told: Fact, slots: Int) -> Bool {
   var taken = 0
   while @is_behind(told) {
+    decreases @ahead.size
+
     event = @ahead.first() else return false
     if @allowance is some(rate) and slots < link.first_slot_from(event.time, rate) { return false }
 
@@ -65,6 +68,8 @@ fn Witness.is_behind(self, told: Fact) -> Bool {
 }
 
 fn Witness.take_event(edit self, event: Event) {
+  proved require @ahead.first() == event
+
   @ahead = @ahead[1..]
   match event.action {
     :draw(_) => {
@@ -76,5 +81,7 @@ fn Witness.take_event(edit self, event: Event) {
 }
 
 fn Witness.has(self, id: StrokeId, marks: Marks) -> Bool {
+  proved require id < @drawn
+
   @surviving.has(id) and marks.all(mark => @strokes[id].get(mark.index) == mark.point)
 }
