@@ -51,10 +51,6 @@ pub proof fn shows_change(stream: [u8], slot: Size, at: Size, byte: u8) {
   spec check_at = slot + stream[slot] - check_size
   if at < check_at {
     crc.crc32_shows_change(u32.wrap(slot), stream[slot..check_at], at - slot, byte)
-    prove stream.with_item_at(at, byte)[slot..check_at]
-      == stream[slot..check_at].with_item_at(at - slot, byte)
-  } else {
-    prove stream.with_item_at(at, byte)[slot..check_at] == stream[slot..check_at]
   }
 }
 

@@ -152,8 +152,6 @@ fn Pupil.agrees_with(self, tally: Tally) -> Bool {
         == (@has_strokes_of(board)
           and every id, drawing in board { @inks[id].is_erased() == drawing.is_erased })
     }
-  } by {
-    if @is_within(board) and @inks.size == board.size { counts_tell(@inks, board) }
   }
 
   @erased_count == tally.drawn - tally.surviving and @shown_count == tally.surviving
