@@ -65,8 +65,12 @@ fn Planner.deliver(edit self, event: Event, earlier: ProofOnly<List<Event>>) {
   proved require @out.board == board_after(earlier) and lesson.can_follow(earlier, event)
   claim if succeeds { @out.board == board_after(earlier + [event]) }
 
-  // Rule 8. It doesn't arrive before it was made.
-  claim if succeeds { event.time.units * @out.allowance < 1000 * @out.bytes.size }
+  // Rules 2 and 8. It starts in the first slot from its time, or else straight after the one
+  // before.
+  spec start = max(old @out.bytes.size, (event.time.units * old @out.allowance).ceil_div(1000))
+  claim before Transmitter.draw(out, _, _) { out.bytes.size == start }
+  claim before Transmitter.erase(out, _) { out.bytes.size == start }
+  claim if succeeds { start < @out.bytes.size }
 
   @fill_until(link.first_slot_from(event.time, @out.allowance))
   match event.action {
