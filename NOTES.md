@@ -63,9 +63,9 @@ With a sturdy stream:
   before the next event, it goes in parts, and shows once the pupil has them all.
 - A point that's heard before its stroke is kept, and shows when the stroke does.
 - "Catching up" starts with the first slot of a `--miss`, or of a message that's damaged or cut off,
-  even if the damage is later in that message. It also shows past the end of a recording that's cut
-  short. It ends when a round's count of strokes agrees with the pupil's, which takes at most one
-  round heard whole. Finer points may still be missing then.
+  even if the damage is later in that message, so the warning can come a message early. It also
+  shows past the end of a recording that's cut short. It ends when a round's count of strokes agrees
+  with the pupil's, which takes at most one round heard whole. Finer points may still be missing then.
 - Without `--lesson`, errors and the frame go by all that the pupil ever hears, so `--miss` limits them.
 - A `--miss` that covers the whole recording shows an empty board, which is cut short.
 - Bytes after the end are counted in the caption, and otherwise ignored.

@@ -30,8 +30,46 @@ what's still to arrive. Without it, it's measured against what the rest of the s
 says "at least" for a stroke that the stream never finishes.
 
 A `-` for the lesson to encode, or for the stream to show, is standard input. The exit code is 1 for
-an invalid lesson or stream, 2 for a wrong option or a file that can't be read, and 3 if the output
-can't be written.
+an invalid lesson or stream, 2 for a wrong option, a file that can't be read or a stream that would be
+too long, and 3 if the output can't be written.
+
+## On a bad link
+`--repeat PERCENT`, from 10 to 90, makes a **sturdy** stream, which a pupil can pick up anywhere. That
+share of the spare bytes goes to **rounds**, which repeat every surviving stroke's rough shape and tell
+which strokes are gone. The rest polish, or else repeat the finer points. A closing copy of the whole
+board comes last.
+
+    tmp/main encode examples/pythagoras.lesson --allowance 20 --repeat 25 --out tmp/sturdy
+    tmp/main list tmp/sturdy --at 100 --miss 0-50 --lesson examples/pythagoras.lesson
+
+These print, before the strokes:
+
+    23 strokes in 11029 bytes: all there by 28.750 s, and exact by 425.250 s, and sent again by 551.450 s
+    At 100.000 s, after 2000 bytes: 10 strokes, 67/140 points, error 6.83
+    Catching up
+    Still to arrive: 12 strokes and 0 erasures
+
+`list`, `draw` and `svg` recognize a sturdy stream, and leave out any message that's damaged. A
+recording has to keep one byte for each slot from the lesson's start, with anything at all where the
+link was down. `--miss 0-4.5,10-20` shows a pupil who heard nothing in those seconds. **Catching up**
+means that the pupil has missed something, and isn't yet sure which strokes are on the board.
+
+### What it costs, and how long a latecomer waits
+These are measured on examples/pythagoras.lesson, which is 18 s of handwriting, at 20 bytes a second.
+The wait is from joining until "Catching up" goes, for 60 joining times spread evenly up to "exact by".
+
+| Stream | Bytes | All there by | Exact by | Sent again by | Median wait | Longest wait |
+|-|-:|-:|-:|-:|-:|-:|
+| plain | 2,058 | 22 s | 104 s | | | |
+| `--repeat 10` | 9,711 | 29 s | 359 s | 486 s | 190 s | 330 s |
+| `--repeat 25` | 11,029 | 29 s | 425 s | 551 s | 118 s | 143 s |
+| `--repeat 50` | 15,005 | 29 s | 624 s | 750 s | 61 s | 72 s |
+| `--repeat 90` | 62,559 | 29 s | 3,002 s | 3,128 s | 35 s | 40 s |
+
+At 100 bytes a second, the waits are about a fifth as long. A latecomer waits for about one round, so
+the wait grows with the board. They only get the finer points that they missed once the polishing is
+done. Polishing is most of the cost: a point takes about 11 bytes and not 3, since each has its own
+check and stands alone.
 
 ## A lesson
 
@@ -46,14 +84,21 @@ CR.
 
 ## The stream
 Each second is split into one slot for each byte of the allowance. Every byte of the file takes a
-slot, even its header and the messages that mark idle time. src/message.stet gives the format. It has
-no checksum, so it needs a link that delivers bytes intact and in order. Without `--lesson`, a changed
-byte can give a wrong board with no warning.
+slot, even its header and the messages that mark idle time. src/message.stet gives the plain format.
+It has no checksum, so it needs a link that delivers bytes intact and in order. Without `--lesson`, a
+changed byte can give a wrong board with no warning.
+
+A sturdy stream has a byte for every slot, idle or not, and at most 100,000,000. src/sturdy/fact.stet
+and src/sturdy/frame.stet give its format. Each message has a CRC-32, which noise passes less than
+once in four billion bytes. That guards against accidents, and not against bytes or coordinates that
+someone has chosen so as to spell a message.
 
 A lesson of 4 million points encodes in about 4 s and 150 MB. A single huge stroke of an awkward shape
-takes quadratic time: about 8 s for a widening zigzag of 50,000 points.
+takes quadratic time: about 8 s for a widening zigzag of 50,000 points. As a sturdy stream, that
+lesson takes about 4 s and 260 MB. Showing a recording of 100 MB takes a second or two, or 8 s if it's
+nearly all noise.
 
-## How sure it is
+## How sure a plain stream is
 **Proved,** for every lesson and allowance. src/rules.stet has the main claims.
 - Encoding always finishes without crashing, and the decoder accepts the stream.
 - Once everything has arrived, the pupil has just the surviving strokes, each with exactly its
@@ -90,4 +135,29 @@ errors and counts that are reported, what a stream that's cut short shows, the p
 `--lesson` refuses, that a stream which breaks the format is reported, and that damage doesn't crash
 the listing or the pictures.
 
-None of the proved rules rests on a check at run time.
+## How sure a sturdy stream is
+**Proved.** src/sturdy/truth.stet defines what a message says.
+- Every message that's sent is true of the teacher's board, after the events that have been sent so
+  far. So no repeat or polish is of an unsent or erased stroke.
+- No stroke or erasure arrives before it was made, and repeats and polish never delay one.
+- No stream has more than 100,000,000 bytes.
+- Whichever of those messages a pupil hears, each point that they have is the teacher's own, in its
+  own place. If they're told of each miss, then they have just the surviving strokes whenever they
+  aren't catching up.
+- No message, true or not, brings back a stroke that the pupil has heard is erased.
+- A message with one changed byte, other than its size, is refused.
+- No recording can crash or hang the building of a board.
+
+**Only tested,** mostly against an independent model, on generated lessons with outages, zeros, noise,
+stuck and misplaced bytes, single changed bytes and cuts:
+- The link between those proofs: that messages read back as they were written, that a changed size is
+  refused, and that the pupil is given each sound message at its time and told of every miss.
+- That encoding finishes without crashing, that an event takes at most 8 bytes more, that rounds get
+  their share and leave nothing out, and that polish goes furthest first.
+- That a sound point is shown, that one whole round ends "Catching up", and that the closing copy gives
+  exactly the teacher's board.
+- Telling the two kinds of stream apart, `--miss`, which lessons `--lesson` refuses, and all that's
+  listed or drawn from the pupil's board.
+
+Apart from the limit on a sturdy stream's size and each message's CRC, none of the proved rules rests
+on a check at run time.
