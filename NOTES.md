@@ -1,11 +1,12 @@
 # Notes
 
 ## Open questions about the spec
-- **Is a recording cut short if only its end message is damaged, or falls in a `--miss`?** It is,
-  since its end is unheard. The board is shown in full, and the exit code is 1.
-- **What does a moment mean in a recording that has lost every mention of its allowance?** Nothing, so
-  `--at` and `--miss` report it as cut short and show no board. Without them it's shown. The header,
-  each round and the end give the allowance, but a new stroke's 8 bytes have no room for it.
+- **What does undoing an `erase` send?** The board has to look as it did, and rules 4 and 8 say that an
+  erased stroke never returns. So each of its strokes is sent again as a new one with the same points.
+- **What number does such a stroke have?** In the lesson it keeps its own, and only `stroke` lines use
+  up numbers, so an undo never changes what a later `erase` means. `list` numbers strokes as they're
+  sent, so from there on its numbers are higher than the lesson's. Showing the lesson's numbers would
+  take a change to both formats.
 
 ## Rules that must always hold
 1. My link is never asked to carry more than its allowance in any one second.
@@ -25,6 +26,11 @@ With a sturdy stream:
    a stroke that I've seen erased never returns.
 9. If what I missed leaves a stroke missing, or wrongly on my board, I'm told "Catching up".
 10. If I hear the closing copy whole, I end with exactly the teacher's board.
+
+With either stream:
+
+11. Once everything has arrived, my board looks just like the teacher's, however often they pressed
+    undo.
 
 ## Other rules that a user would notice
 - A stroke that's erased before the link gets to it is still sent.
@@ -52,6 +58,15 @@ With a sturdy stream:
 - `encode` prints its summary on standard error, and refuses an `--out` that's the lesson's own file
   or has just the same bytes, however the lesson was read. An empty file doesn't count as a copy.
 
+### Undo
+- One `undo` takes back a whole `erase` line. Its strokes come back in the order of their numbers.
+- A stroke that comes back counts as one more stroke, in "Still to arrive" and in `encode`'s summary.
+  It's sent even if the same `undo COUNT` goes on to remove it. A pupil who missed both the erasure
+  and its undo is waiting for an erasure and a stroke.
+- COUNT may have a `+` or leading zeros, as a stroke's number may. However large it is, it's only
+  refused for "nothing to undo".
+- `--lesson` can't tell an undo from the erasures or strokes that give the same stream.
+
 ### Sturdy streams
 - In a lesson of under 10,000 strokes, a stroke or an erasure takes at most 8 bytes more than in a
   plain stream.
@@ -67,6 +82,10 @@ With a sturdy stream:
   shows past the end of a recording that's cut short. It ends when a round's count of strokes agrees
   with the pupil's, which takes at most one round heard whole. Finer points may still be missing then.
 - Without `--lesson`, errors and the frame go by all that the pupil ever hears, so `--miss` limits them.
+- A recording whose end message is damaged, or falls in a `--miss`, is cut short. The board is shown
+  in full, and the exit code is 1.
+- The header, each round and the end give the allowance. If a recording has lost them all, `--at` and
+  `--miss` report it as cut short and show no board. Without them it's shown.
 - A `--miss` that covers the whole recording shows an empty board, which is cut short.
 - Bytes after the end are counted in the caption, and otherwise ignored.
 - A file that starts like a plain stream is still taken as sturdy, if it isn't a whole plain stream
