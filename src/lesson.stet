@@ -3,6 +3,7 @@
 //     0.5 stroke 10,20 11,22 14,23
 //     3 erase 1
 import ./geometry { Point, Points }
+import ./teacher { Teacher }
 
 pub type Thousandths = Decimal(3)
 
@@ -49,11 +50,26 @@ pub spec fn can_follow(events: [Event], next: Event) -> Bool {
   if next.action is :erase(id) { id < board.size and not board[id].is_erased } else { true }
 }
 
+pub fn Lesson.new() -> Lesson { Lesson {} }
+
 // Returns every stroke, by id, even those that are erased.
 pub fn Lesson.strokes(self) -> List<Points> {
   claim result == board_after(@events).map(drawing => drawing.points)
 
   @events.filter_map(event => if event.action is :draw(points) { points } else { none })
+}
+
+pub fn Lesson.draw(edit self, time: Seconds, take points: Points) -> StrokeId {
+  @events.push(Event { time, action: :draw(points) })
+  @is_on_board.push(true)
+  @is_on_board.size - 1
+}
+
+pub fn Lesson.erase(edit self, time: Seconds, id: StrokeId) {
+  proved require id < @is_on_board.size and @is_on_board[id]
+
+  @events.push(Event { time, action: :erase(id) })
+  @is_on_board[id] = false
 }
 
 pub table Mistake | message: Str {
@@ -73,12 +89,14 @@ pub data InvalidLine { line_number: Int, mistake: Mistake }
 const byte_order_mark = "\u{feff}"
 
 pub fn parse(text: [u8]) -> Lesson {
-  var lesson = Lesson {}
+  var teacher = Teacher()
   for index, line in lines_of(text.strip_prefix(byte_order_mark) else text) {
-    lesson.add_line(line) catch mistake { fail InvalidLine { line_number: index + 1, mistake } }
+    read_line(edit teacher, line) catch mistake {
+      fail InvalidLine { line_number: index + 1, mistake }
+    }
   }
 
-  lesson
+  teacher.finish()
 }
 
 // A line ends in LF, CR LF or CR.
@@ -91,42 +109,35 @@ fn lines_of(text: [u8]) -> List<[u8]> {
   lines
 }
 
-fn Lesson.add_line(edit self, line: [u8]) {
+fn read_line(edit teacher: Teacher, line: [u8]) {
   (content, _comment) = line.cut('#')
   words = (content.utf8() else fail Mistake.not_utf8).words().list()
   if words.is_empty() { return }
 
   time = parse_time(words[0]) else fail Mistake.bad_time
-  if @events.last() is some(last) and time < last.time { fail Mistake.out_of_order }
+  if teacher.lesson.events.last() is some(last) and time < last.time { fail Mistake.out_of_order }
 
   match words[1..] {
-    ["stroke", ..] => @draw(time, words[2..])
-    ["erase", ..] => @erase(time, words[2..])
+    ["stroke", ..] => teacher.draw(time, parse_points(words[2..]))
+    ["erase", ..] => read_erase(edit teacher, time, words[2..])
     else => fail Mistake.bad_action
   }
 }
 
-fn Lesson.draw(edit self, time: Seconds, words: [Str]) {
-  points = words.map(word => parse_point(word) else fail Mistake.bad_point)
-  if points.is_empty() { fail Mistake.no_points }
-
-  @events.push(Event { time, action: :draw(points) })
-  @is_on_board.push(true)
-}
-
-fn Lesson.erase(edit self, time: Seconds, words: [Str]) {
+fn read_erase(edit teacher: Teacher, time: Seconds, words: [Str]) {
   if words.is_empty() { fail Mistake.no_number }
 
   for word in words {
     number = word.to_int() else fail Mistake.no_number
     if number < 1 { fail Mistake.no_number }
-    if number > @is_on_board.size { fail Mistake.not_drawn }
-
-    id = number - 1
-    if not @is_on_board[id] { fail Mistake.already_erased }
-    @events.push(Event { time, action: :erase(id) })
-    @is_on_board[id] = false
+    teacher.erase(time, number - 1)
   }
+}
+
+fn parse_points(words: [Str]) -> Points {
+  points = words.map(word => parse_point(word) else fail Mistake.bad_point)
+  if points.is_empty() { fail Mistake.no_points }
+  points
 }
 
 pub fn parse_time(word: Str) -> Seconds? { Seconds.of(try Thousandths.read(word)) }
