@@ -2,6 +2,7 @@
 //
 //     0.5 stroke 10,20 11,22 14,23
 //     3 erase 1
+//     4 undo
 import ./geometry { Point, Points }
 import ./teacher { Teacher }
 
@@ -20,6 +21,7 @@ pub data Event { time: Seconds, action: Action }
 pub type Lesson {
   pub readonly events: List<Event> = [],
   pub readonly is_on_board: List<Bool> = [],  // For each stroke, after the last event.
+  drawn_in: List<Size> = [],  // For each stroke, the index of the event that draws it.
 }
   claim is_possible(@events)
   claim @is_on_board == board_after(@events).map(drawing => not drawing.is_erased)
@@ -60,9 +62,16 @@ pub fn Lesson.strokes(self) -> List<Points> {
 }
 
 pub fn Lesson.draw(edit self, time: Seconds, take points: Points) -> StrokeId {
+  @drawn_in.push(@events.size)
   @events.push(Event { time, action: :draw(points) })
   @is_on_board.push(true)
   @is_on_board.size - 1
+}
+
+// Draws a new stroke with the same points as an earlier one.
+pub fn Lesson.draw_again(edit self, time: Seconds, id: StrokeId) -> StrokeId {
+  :draw(points) = @events[@drawn_in[id]].action else panic("that event drew the stroke")
+  @draw(time, points)
 }
 
 pub fn Lesson.erase(edit self, time: Seconds, id: StrokeId) {
@@ -76,12 +85,13 @@ pub table Mistake | message: Str {
   not_utf8        | "the line isn't UTF-8"
   bad_time        | "expected a time from 0 to 1000000000 seconds, with at most 3 decimal places"
   out_of_order    | "the time is earlier than the one before it"
-  bad_action      | "expected `stroke` or `erase` after the time"
+  bad_action      | "expected `stroke`, `erase` or `undo` after the time"
   no_points       | "a stroke needs at least one point"
   bad_point       | "expected a point such as 10,-20, made of two 32-bit integers"
   no_number       | "expected the numbers of the strokes to erase, which count from 1"
   not_drawn       | "can't erase a stroke that hasn't been drawn"
   already_erased  | "can't erase a stroke that's already erased"
+  nothing_to_undo | "there's nothing to undo that far back"
 }
 
 pub data InvalidLine { line_number: Int, mistake: Mistake }
@@ -115,11 +125,14 @@ fn read_line(edit teacher: Teacher, line: [u8]) {
   if words.is_empty() { return }
 
   time = parse_time(words[0]) else fail Mistake.bad_time
+
+  // Every line leaves an event, even one that's an undo or has been undone.
   if teacher.lesson.events.last() is some(last) and time < last.time { fail Mistake.out_of_order }
 
   match words[1..] {
     ["stroke", ..] => teacher.draw(time, parse_points(words[2..]))
     ["erase", ..] => read_erase(edit teacher, time, words[2..])
+    ["undo"] => teacher.undo(time)
     else => fail Mistake.bad_action
   }
 }
@@ -127,6 +140,7 @@ fn read_line(edit teacher: Teacher, line: [u8]) {
 fn read_erase(edit teacher: Teacher, time: Seconds, words: [Str]) {
   if words.is_empty() { fail Mistake.no_number }
 
+  teacher.start_erasing()
   for word in words {
     number = word.to_int() else fail Mistake.no_number
     if number < 1 { fail Mistake.no_number }

@@ -81,4 +81,8 @@ test mistake_in {
   "6 erase all"               => :no_number
   "6 erase 2"                 => :not_drawn
   "6 erase 1 1"               => :already_erased
+  "5 undo # a slip"           => none
+  "4.999 undo"                => :out_of_order
+  "6.0001 undo"               => :bad_time
+  "undo"                      => :bad_time
 }
