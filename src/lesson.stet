@@ -91,6 +91,7 @@ pub table Mistake | message: Str {
   no_number       | "expected the numbers of the strokes to erase, which count from 1"
   not_drawn       | "can't erase a stroke that hasn't been drawn"
   already_erased  | "can't erase a stroke that's already erased"
+  bad_count       | "expected at most one count after `undo`, which is a whole number from 1 up"
   nothing_to_undo | "there's nothing to undo that far back"
 }
 
@@ -132,7 +133,10 @@ fn read_line(edit teacher: Teacher, line: [u8]) {
   match words[1..] {
     ["stroke", ..] => teacher.draw(time, parse_points(words[2..]))
     ["erase", ..] => read_erase(edit teacher, time, words[2..])
-    ["undo"] => teacher.undo(time)
+    ["undo", ..] => {
+      count = parse_count(words[2..]) else fail Mistake.bad_count
+      for _ in 0..count { teacher.undo(time) }
+    }
     else => fail Mistake.bad_action
   }
 }
@@ -152,6 +156,15 @@ fn parse_points(words: [Str]) -> Points {
   points = words.map(word => parse_point(word) else fail Mistake.bad_point)
   if points.is_empty() { fail Mistake.no_points }
   points
+}
+
+// A count that's too large for a Size is still a count, and is more than any lesson can undo.
+fn parse_count(words: [Str]) -> Size? {
+  if words.is_empty() { return 1 }
+
+  [word] = words else return none
+  count = try word.trim_prefix("+").bytes.parse_size_clamped()
+  if count >= 1 { count } else { none }
 }
 
 pub fn parse_time(word: Str) -> Seconds? { Seconds.of(try Thousandths.read(word)) }

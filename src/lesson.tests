@@ -62,27 +62,38 @@ fn mistake_in(line: [u8]) -> Mistake? {
 }
 
 test mistake_in {
-  "5 erase 1"                 => none
-  [0xff]                      => :not_utf8
-  "soon stroke 1,1"           => :bad_time
-  "-1 stroke 1,1"             => :bad_time
-  "6.0001 stroke 1,1"         => :bad_time
-  "1000000000.001 stroke 1,1" => :bad_time
-  "4.999 stroke 1,1"          => :out_of_order
-  "6"                         => :bad_action
-  "6 draw 1,1"                => :bad_action
-  "6 stroke"                  => :no_points
-  "6 stroke 1"                => :bad_point
-  "6 stroke 1,2,3"            => :bad_point
-  "6 stroke 1.5,2"            => :bad_point
-  "6 stroke 2147483648,0"     => :bad_point
-  "6 erase"                   => :no_number
-  "6 erase 0"                 => :no_number
-  "6 erase all"               => :no_number
-  "6 erase 2"                 => :not_drawn
-  "6 erase 1 1"               => :already_erased
-  "5 undo # a slip"           => none
-  "4.999 undo"                => :out_of_order
-  "6.0001 undo"               => :bad_time
-  "undo"                      => :bad_time
+  "5 erase 1"                   => none
+  [0xff]                        => :not_utf8
+  "soon stroke 1,1"             => :bad_time
+  "-1 stroke 1,1"               => :bad_time
+  "6.0001 stroke 1,1"           => :bad_time
+  "1000000000.001 stroke 1,1"   => :bad_time
+  "4.999 stroke 1,1"            => :out_of_order
+  "6"                           => :bad_action
+  "6 draw 1,1"                  => :bad_action
+  "6 stroke"                    => :no_points
+  "6 stroke 1"                  => :bad_point
+  "6 stroke 1,2,3"              => :bad_point
+  "6 stroke 1.5,2"              => :bad_point
+  "6 stroke 2147483648,0"       => :bad_point
+  "6 erase"                     => :no_number
+  "6 erase 0"                   => :no_number
+  "6 erase all"                 => :no_number
+  "6 erase 2"                   => :not_drawn
+  "6 erase 1 1"                 => :already_erased
+  "5 undo # a slip"             => none
+  "4.999 undo"                  => :out_of_order
+  "6.0001 undo"                 => :bad_time
+  "undo"                        => :bad_time
+  "6 undo 1# a slip"            => none
+  "6 undo +01"                  => none
+  "6 undo 2"                    => :nothing_to_undo
+  "6 undo 99999999999999999999" => :nothing_to_undo
+  "6 undo 0"                    => :bad_count
+  "6 undo -1"                   => :bad_count
+  "6 undo ++1"                  => :bad_count
+  "6 undo 1.0"                  => :bad_count
+  "6 undo all"                  => :bad_count
+  "6 undo 1 1"                  => :bad_count
+  "6 undo 2 lines"              => :bad_count
 }

@@ -52,3 +52,9 @@ test "there's no redo, and nothing to undo before the first line" {
 
   expect lesson.parse("0 undo") fails InvalidLine { line_number: 1, mistake: :nothing_to_undo }
 }
+
+test "a count is the same as that many undos" {
+  count = each(1..=6)
+  lines = "4 erase 1 2\n5 stroke 4,4\n6 erase 4"
+  expect events_of([lines, "7 undo {count}"]) == events_of([lines, "7 undo\n".repeat(count)])
+}
