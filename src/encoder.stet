@@ -23,7 +23,7 @@ pub data Encoded {
 type Encoder {
   sender: Sender,
   allowance: Allowance,
-  originals: List<Points> = [],  // The strokes that have been sent, by id.
+  originals: List<Frozen<Points>> = [],  // The strokes that have been sent, by id.
 
   // Every gap on the pupil's board. An erased stroke's gaps stay until they reach the front.
   backlog: Backlog,

@@ -14,7 +14,8 @@ pub type Seconds = Thousandths where 0 <= it <= 1_000_000_000
 // A stroke's position in the order of drawing. It starts at 0, though people count from 1.
 pub type StrokeId = Size
 
-pub type Action = draw(Points) | erase(StrokeId)
+// A stroke shares its points with each copy that an undo makes, however many there are.
+pub type Action = draw(Frozen<Points>) | erase(StrokeId)
 pub data Event { time: Seconds, action: Action }
 
 // The events are in order of time, and each erasure is of a stroke that's on the board.
@@ -55,13 +56,13 @@ pub spec fn can_follow(events: [Event], next: Event) -> Bool {
 pub fn Lesson.new() -> Lesson { Lesson {} }
 
 // Returns every stroke, by id, even those that are erased.
-pub fn Lesson.strokes(self) -> List<Points> {
+pub fn Lesson.strokes(self) -> List<Frozen<Points>> {
   claim result == board_after(@events).map(drawing => drawing.points)
 
   @events.filter_map(event => if event.action is :draw(points) { points } else { none })
 }
 
-pub fn Lesson.draw(edit self, time: Seconds, take points: Points) -> StrokeId {
+pub fn Lesson.draw(edit self, time: Seconds, take points: Frozen<Points>) -> StrokeId {
   @drawn_in.push(@events.size)
   @events.push(Event { time, action: :draw(points) })
   @is_on_board.push(true)

@@ -1,8 +1,8 @@
 test "reads strokes and erasures, around comments and blank lines" {
   lesson = parse("\u{feff}# Sums\r\n0.5 stroke 1,2\t-3,4 # a dash\r\n\n2 stroke 5,6\n2 erase 2 1")
   expect lesson.events == [
-    Event { time: 0.5, action: :draw([Point { x: 1, y: 2 }, Point { x: -3, y: 4 }]) },
-    Event { time: 2, action: :draw([Point { x: 5, y: 6 }]) },
+    Event { time: 0.5, action: :draw(Frozen.of([Point { x: 1, y: 2 }, Point { x: -3, y: 4 }])) },
+    Event { time: 2, action: :draw(Frozen.of([Point { x: 5, y: 6 }])) },
     Event { time: 2, action: :erase(1) },
     Event { time: 2, action: :erase(0) },
   ]
@@ -28,7 +28,7 @@ test "every line is read and counted, whatever its comment and however it ends" 
   for line in lines {
     if line.stroke is some(points) {
       text.extend("1 stroke " + points.map(point => point.text()).join(" "))
-      events.push(Event { time: 1, action: :draw(points) })
+      events.push(Event { time: 1, action: :draw(Frozen.of(points)) })
     }
 
     if line.comment is not none or line.stroke is none {

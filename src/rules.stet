@@ -27,7 +27,7 @@ pub fn ends_exactly(lesson: Lesson, allowance: Allowance) -> Bool {
     if stroke.is_erased { continue }
 
     proof has_every_point(stroke.by_index(), originals[id])
-    if stroke.points() != originals[id] { return false }
+    if stroke.points() != originals[id].value { return false }
   }
 
   true

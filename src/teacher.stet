@@ -22,7 +22,7 @@ pub fn Teacher.finish(take self) -> Lesson { take @lesson }
 
 pub fn Teacher.draw(edit self, time: Seconds, take points: Points) {
   @lines.push(:stroke(@ids.size))
-  @ids.push(@lesson.draw(time, points))
+  @ids.push(@lesson.draw(time, Frozen.of(points)))
 }
 
 // Begins an `erase` line. Each of its strokes then takes a call of `erase`.

@@ -84,22 +84,20 @@ fn every_mark(points: Points) -> List<Mark> {
 
 fn of_plain(stream: [u8], whole: Playback, moment: Seconds?, lesson: Lesson?) -> View {
   now = playback.play(stream, moment)
-  originals = if lesson is some(known) {
-    if not could_tell(whole, known) { fail WrongLesson {} }
-    known.strokes().map(every_mark)
-  } else {
-    whole.board.strokes.map(stroke => stroke.marks())
-  }
+  if lesson is some(known) and not could_tell(whole, known) { fail WrongLesson {} }
 
+  originals = lesson?.strokes()
   var strokes = List<VisibleStroke>()
   for id, stroke in now.board.strokes {
     if stroke.is_erased { continue }
+
+    original = originals.map(all => every_mark(all[id])) else whole.board.strokes[id].marks()
     strokes.push(VisibleStroke {
       id,
       points: stroke.points(),
       full_size: stroke.full_size,
-      error: error_of(stroke.marks(), originals[id]),
-      is_lower_bound: originals[id].size < stroke.full_size,
+      error: error_of(stroke.marks(), original),
+      is_lower_bound: original.size < stroke.full_size,
     })
   }
 
@@ -156,24 +154,20 @@ fn lag(lesson: Lesson, now: Playback, moment: Seconds?) -> Lag {
 
 fn of_sturdy(sturdy: Recording, moment: Seconds?, lesson: Lesson?, missed: Outages?) -> View {
   heard = hearing.play(sturdy, moment, lesson, missed)
-  originals = if lesson is some(known) {
-    known.strokes().map(every_mark)
-  } else {
-    heard.whole.inks.map(ink => ink.marks())
-  }
-
+  originals = lesson?.strokes()
   var strokes = List<VisibleStroke>()
   for id, ink in heard.now.inks {
     full_size = ink.full_size else continue
     if ink.is_erased() { continue }
 
     marks = ink.marks()
+    original = originals.map(all => every_mark(all[id])) else heard.whole.inks[id].marks()
     strokes.push(VisibleStroke {
       id,
       points: marks.map(mark => mark.point),
       full_size,
-      error: error_of(marks, originals[id]),
-      is_lower_bound: originals[id].size < full_size,
+      error: error_of(marks, original),
+      is_lower_bound: original.size < full_size,
     })
   }
 

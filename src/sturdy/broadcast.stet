@@ -21,7 +21,7 @@ pub data Broadcast {
 
 type Planner {
   out: Transmitter,
-  originals: List<Points> = [],  // The strokes that have been sent, by id.
+  originals: List<Frozen<Points>> = [],  // The strokes that have been sent, by id.
   backlog: Backlog = Backlog(),
   percent: Percent,
   owed_to_rounds: Int = 0,  // In hundredths of a byte. It's negative when they're ahead.

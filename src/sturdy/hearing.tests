@@ -229,7 +229,9 @@ test "the closing copy gives exactly the teacher's board, whatever came before" 
     shown = view.at(start + run.stream[run.closing..], none, none)
     expect not shown.is_catching_up and not shown.is_cut_short
     expect shown.strokes.map(stroke => Int(stroke.id)) == ids_after(run.deeds)
-    expect shown.strokes.all(stroke => stroke.points == originals[stroke.id] and stroke.error == 0)
+    expect shown.strokes.all(
+      stroke => stroke.points == originals[stroke.id].value and stroke.error == 0
+    )
   }
 }
 

@@ -11,7 +11,7 @@ import ./fact { Fact, Marks }
 pub type Witness {
   ahead: [Event],  // Those that needn't have been sent yet.
   allowance: Allowance?,
-  strokes: List<Points>,
+  strokes: List<Frozen<Points>>,
 
   // The teacher's board, after the other events.
   drawn: Size = 0,
