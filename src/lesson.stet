@@ -26,6 +26,11 @@ pub type Lesson {
 }
   claim is_possible(@events)
   claim @is_on_board == board_after(@events).map(drawing => not drawing.is_erased)
+  claim @drawn_in.size == @is_on_board.size and every id, at in @drawn_in {
+    at < @events.size
+      and @events[at].action is :draw(points)
+      and points.value == board_after(@events)[id].points
+  }
 
 // A stroke on the teacher's board.
 pub spec data Drawing { points: Points, is_erased: Bool }
@@ -53,7 +58,11 @@ pub spec fn can_follow(events: [Event], next: Event) -> Bool {
   if next.action is :erase(id) { id < board.size and not board[id].is_erased } else { true }
 }
 
-pub fn Lesson.new() -> Lesson { Lesson {} }
+pub fn Lesson.new() -> Lesson {
+  claim result.events.is_empty()
+
+  Lesson {}
+}
 
 // Returns every stroke, by id, even those that are erased.
 pub fn Lesson.strokes(self) -> List<Frozen<Points>> {
@@ -63,6 +72,10 @@ pub fn Lesson.strokes(self) -> List<Frozen<Points>> {
 }
 
 pub fn Lesson.draw(edit self, time: Seconds, take points: Frozen<Points>) -> StrokeId {
+  spec before = board_after(old @events)
+  claim board_after(@events) == before + [Drawing { points: old points, is_erased: false }]
+  claim result == before.size
+
   @drawn_in.push(@events.size)
   @events.push(Event { time, action: :draw(points) })
   @is_on_board.push(true)
@@ -71,12 +84,20 @@ pub fn Lesson.draw(edit self, time: Seconds, take points: Frozen<Points>) -> Str
 
 // Draws a new stroke with the same points as an earlier one.
 pub fn Lesson.draw_again(edit self, time: Seconds, id: StrokeId) -> StrokeId {
+  proved require id < @is_on_board.size
+  spec before = board_after(old @events)
+  claim board_after(@events) == before + [Drawing { points: before[id].points, is_erased: false }]
+  claim result == before.size
+
   :draw(points) = @events[@drawn_in[id]].action else panic("that event drew the stroke")
   @draw(time, points)
 }
 
 pub fn Lesson.erase(edit self, time: Seconds, id: StrokeId) {
   proved require id < @is_on_board.size and @is_on_board[id]
+  spec before = board_after(old @events)
+  claim board_after(@events)
+    == before.with_item_at(id, Drawing { points: before[id].points, is_erased: true })
 
   @events.push(Event { time, action: :erase(id) })
   @is_on_board[id] = false
