@@ -1,4 +1,6 @@
 // These tests run the real main on a simulated machine.
+import codec
+import sha256 { sha256 }
 import server/scenarios {
   CommandResult, check_all_or_nothing, read_file, read_file_bytes, run_command, write_file,
 }
@@ -426,4 +428,14 @@ test "a bad undo is reported with its line, and nothing is written" with scenari
     )
     expect read_file("out") is none
   })
+}
+
+const pythagoras: [u8] = embed "../examples/pythagoras.lesson"
+
+test "a lesson without undo gives the very bytes that it did before there was one" {
+  known = lesson.parse(pythagoras)
+  expect codec.hex(sha256(encoder.encode(known, 20).stream))
+    == "3c65a4eca289712a32330cb182e767ffa88dc6c3e1221d47eff951b5acda0787"
+  expect codec.hex(sha256(broadcast.encode(known, 20, 25).stream))
+    == "0c954c59c4c88eed0bde985cbe6a5af24b967ac9135b65968e8454d87720a127"
 }
