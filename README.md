@@ -77,10 +77,22 @@ check and stands alone.
     0.5 stroke 10,20 11,22 14,23
     1.25 stroke -3,40
     3 erase 1 2
+    4.5 undo
+    6 undo 2
 
 Strokes are numbered from 1 in the order that they're drawn. Coordinates are 32-bit integers, and Y
 grows downward. Times and the allowance can each be up to 1,000,000,000. Lines end in LF, CR LF or
 CR.
+
+`undo` takes back the latest `stroke` or `erase` line that hasn't been taken back yet, so that the
+board looks as it did before that line. `undo COUNT` is the same as that many, from 1 up. Above, the
+first brings both strokes back, and the second removes them. There's no redo, and an undone stroke's
+number isn't used again. A lesson that undoes more lines than are left is invalid.
+
+Undoing a stroke is sent as its erasure. Undoing an erasure sends each of its strokes again as a new
+one, and costs as many bytes as drawing it again. **In the lesson, every stroke keeps its number,**
+which only counts `stroke` lines. But `list` numbers strokes as they're sent, so there a stroke that
+has come back, and each one after it, has a higher number than `erase` knows it by.
 
 ## The stream
 Each second is split into one slot for each byte of the allowance. Every byte of the file takes a
@@ -93,10 +105,22 @@ and src/sturdy/frame.stet give its format. Each message has a CRC-32, which nois
 once in four billion bytes. That guards against accidents, and not against bytes or coordinates that
 someone has chosen so as to spell a message.
 
-A lesson of 4 million points encodes in about 4 s and 150 MB. A single huge stroke of an awkward shape
+A lesson of 4 million points encodes in about 4 s and 100 MB. A single huge stroke of an awkward shape
 takes quadratic time: about 8 s for a widening zigzag of 50,000 points. As a sturdy stream, that
-lesson takes about 4 s and 260 MB. Showing a recording of 100 MB takes a second or two, or 8 s if it's
-nearly all noise.
+lesson takes about 4 s and 200 MB. Showing a recording of 100 MB takes a second or two, or 8 s if it's
+nearly all noise. A stroke that an undo brings back shares its points in memory, but its rough shape
+is worked out again: bringing back one of 50,000 points 50,000 times takes about 45 s and 14 MB.
+
+## How sure undo is
+**Proved,** in src/teacher.stet:
+- However many undos there are, the strokes and erasures that are given to either encoder leave just
+  the strokes that the lines not taken back would have left, once each and with their own points.
+- One undo takes back just the latest line that's left, and is refused only if there's none.
+
+**Only tested:** reading the lines and COUNT, the time and order of what an undo sends, the numbers
+that `list` shows, and "Still to arrive". Generated lessons go through both kinds of stream, and are
+compared with a board that keeps a copy of itself from before each line. Below, a lesson's strokes and
+erasures include those that its undos make.
 
 ## How sure a plain stream is
 **Proved,** for every lesson and allowance. src/rules.stet has the main claims.

@@ -11,7 +11,8 @@ pub type Thousandths = Decimal(3)
 // Time since the lesson began. The limit, some 31 years, keeps counts of bytes within 64 bits.
 pub type Seconds = Thousandths where 0 <= it <= 1_000_000_000
 
-// A stroke's position in the order of drawing. It starts at 0, though people count from 1.
+// A stroke's position in the order of sending, which counts those that an undo draws again. It
+// starts at 0, though people count from 1.
 pub type StrokeId = Size
 
 // A stroke shares its points with each copy that an undo makes, however many there are.
