@@ -111,27 +111,36 @@ lesson takes about 4 s and 200 MB. Showing a recording of 100 MB takes a second 
 nearly all noise. A stroke that an undo brings back shares its points in memory, but its rough shape
 is worked out again: bringing back one of 50,000 points 50,000 times takes about 45 s and 14 MB.
 
+## Where all the proofs stop
+The next three sections say what's proved. The proofs start from a lesson that has been read, and stop
+at the points on the pupil's board. Reading the lesson's text, choosing what to list or draw from that
+board, and the command line are only tested. The proofs also suppose that memory doesn't run out.
+
 ## How sure undo is
 **Proved,** in src/teacher.stet:
-- However many undos there are, the strokes and erasures that are given to either encoder leave just
-  the strokes that the lines not taken back would have left, once each and with their own points.
+- However many undos there are, the board to be sent ends with just the strokes that are left by the
+  lines that weren't undone. Each is on it once, with its own points.
 - One undo takes back just the latest line that's left, and is refused only if there's none.
 
-**Only tested:** reading the lines and COUNT, the time and order of what an undo sends, the numbers
-that `list` shows, and "Still to arrive". Generated lessons go through both kinds of stream, and are
-compared with a board that keeps a copy of itself from before each line. Below, a lesson's strokes and
-erasures include those that its undos make.
+**Only tested:** that an `erase` counts as one line however many strokes it names, COUNT, the time and
+order of what an undo sends, the numbers that `list` shows, and "Still to arrive". Generated lessons go
+through both kinds of stream, and are compared with a board that keeps a copy of itself from before
+each line.
+
+Below, a lesson's strokes and erasures include those that its undos make, and a stroke that an undo
+brings back counts as a new one.
 
 ## How sure a plain stream is
-**Proved,** for every lesson and allowance. src/rules.stet has the main claims.
+**Proved,** for every lesson and allowance, on a link that delivers every byte intact. src/rules.stet
+has the main claims.
 - Encoding always finishes without crashing, and the decoder accepts the stream.
 - Once everything has arrived, the pupil has just the surviving strokes, each with exactly its
   original points.
 - At any moment before that, the pupil has the teacher's first strokes and erasures, none of them
   before it was made. Each point that has arrived is the teacher's own, in its own place in its stroke.
-- No message has more bytes than the slots that it takes, even after a quiet spell, and any one
-  second has just as many slots as the allowance has bytes. Both ends of the link count the same
-  slots, and the pupil's board is made of just the messages whose slots have ended.
+- No second carries more bytes than the allowance, even after a quiet spell.
+- Both ends of the link count the same slots, and the pupil's board is made of just the messages that
+  have arrived in full.
 - Each stroke and erasure starts in the first slot from its time in the lesson, or else straight after
   the one before it or the header. Refinements never delay it.
 - A refinement only refers to a stroke that has been sent and hasn't been erased. The decoder refuses
@@ -143,14 +152,11 @@ erasures include those that its undos make.
 - Every message reads back as it was written. No bytes, however damaged, can crash or hang the
   building of a board from a stream.
 
-**Where the proofs stop**
-- They run from a lesson that has been read to the points on the pupil's board. Reading the lesson's
-  text, choosing what to list or draw from that board, and the command line are only tested.
+**Where these proofs stop**
 - "As far" and "within" go by the program's own measure of distance. That it's the true distance,
   rounded up to a hundredth, is only tested, against exact arithmetic across the whole board.
 - They say which refinement goes next, and not how soon. That spare bytes are used for polishing
   during the lesson, and not left until it's over, is only tested.
-- They suppose that memory doesn't run out.
 
 **Only tested,** mostly against an independent model, on generated lessons of up to 150 events and 300
 points a stroke, at any allowance: the order of ties, that slots are only left idle when the next
@@ -163,25 +169,32 @@ the listing or the pictures.
 **Proved.** src/sturdy/truth.stet defines what a message says.
 - Every message that's sent is true of the teacher's board, after the events that have been sent so
   far. So no repeat or polish is of an unsent or erased stroke.
-- No stroke or erasure arrives before it was made, and repeats and polish never delay one.
+- No stroke or erasure is sent before it was made.
+- Repeats and polish that fill the wait for a stroke or an erasure never delay it. That no others are
+  put in its way is only tested.
 - No stream has more than 100,000,000 bytes.
-- Whichever of those messages a pupil hears, each point that they have is the teacher's own, in its
-  own place. If they're told of each miss, then they have just the surviving strokes whenever they
-  aren't catching up.
+- Whichever messages a pupil misses, each point that they have is the teacher's own, in its own place.
+- A pupil who isn't catching up has just the strokes that have been sent and not erased. That relies on
+  two things that are only tested: each stroke and erasure gets a message, and each miss is noticed.
 - No message, true or not, brings back a stroke that the pupil has heard is erased.
 - A message with one changed byte, other than its size, is refused.
 - No recording can crash or hang the building of a board.
 
+**Where these proofs stop:** they suppose that each message which passes its check belongs to this
+stream. One from another lesson's stream passes too, if it's in the same slots, as when a recording
+is made over an old one. That can give a wrong board with no warning: see bug 1 in REVIEWS.md.
+
 **Only tested,** mostly against an independent model, on generated lessons with outages, zeros, noise,
 stuck and misplaced bytes, single changed bytes and cuts:
-- The link between those proofs: that messages read back as they were written, that a changed size is
-  refused, and that the pupil is given each sound message at its time and told of every miss.
-- That encoding finishes without crashing, that an event takes at most 8 bytes more, that rounds get
-  their share and leave nothing out, and that polish goes furthest first.
-- That a sound point is shown, that one whole round ends "Catching up", and that the closing copy gives
-  exactly the teacher's board.
+- That messages read back as they were written, that a changed size is refused, and that the pupil is
+  given each sound message at its time, and so never early.
+- That encoding finishes without crashing, and only refuses a stream that's too long.
+- That an event takes at most 8 bytes more, that rough shapes are those of a plain stream, that rounds
+  get their share and leave nothing out, and that polish goes furthest first.
+- That a sound point is shown, that "Catching up" only follows a miss and ends after one whole round,
+  and that the closing copy gives exactly the teacher's board.
 - Telling the two kinds of stream apart, `--miss`, which lessons `--lesson` refuses, and all that's
   listed or drawn from the pupil's board.
 
-Apart from the limit on a sturdy stream's size and each message's CRC, none of the proved rules rests
-on a check at run time.
+A sturdy stream's size and each message's CRC are checked as the program runs. No other proved rule
+rests on such a check.
