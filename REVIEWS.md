@@ -60,3 +60,54 @@ hurt a user.
    replaces the lesson with a stream, since `--out` is only refused for the same file or the same bytes.
 5. **A plain stream hides damage.** I changed the low bit of each of the sample's 2,058 bytes in turn,
    and 839 gave a different listing with exit 0. Sturdy streams are the answer to that already.
+
+## 2027-01-08, of 8913680 (a second review of the same code)
+One small new bug, in sturdy streams. The two above are still open.
+
+**Tried,** all through the built program:
+- 1,500 generated lessons, with ties, retraced lines and points at the 32-bit limits. I read both kinds
+  of stream with a decoder of my own. Each event's slot, furthest-first polish by exact arithmetic, the
+  8 extra bytes and the rounds' least share were right, and nothing told of an erased stroke's points.
+- `draw` and `svg` of those, at widths from 10 to 1,000 and with up to 200 misses. Their captions agreed
+  with `list`, the SVG parsed, and a plain stream's points were each in the right place in both.
+- Each byte of the sample's sturdy stream changed in up to three ways, which gave just what missing its
+  slot does. Every cut of its plain stream. A `--lesson` with a line dropped, added, changed or swapped.
+- Odd and repeated options, names that aren't UTF-8, a full disk, closed standard streams, and a write
+  that fails part way, which left the old stream whole.
+- A 45-minute lesson, recordings of 97 MB that are nearly all one stuck byte, and nine shapes of stroke
+  with 100,000 points. No command took over 4 s.
+
+### Bug 3 (small): a pupil who hears a rough shape's parts in the other order isn't shown the stroke
+
+    { echo '1 stroke 0,0 0,90 30,0 30,90 60,0 60,90 90,0 90,90'; seq -f '%g stroke 9,0' 4 4 40; } > lesson
+    tmp/main encode lesson -a 12 --repeat 50 -o stream
+    tmp/main list stream --at 25 --miss 0-12,21-22
+
+Two rounds repeat stroke 1 in halves. Its first four points arrive at 12 s and 20 s, and its last four
+at 14.75 s and 22.75 s. This pupil hears the last four at 14.75 s, and the first four at 20 s.
+
+**Right:** stroke 1 with 8/8 points. NOTES.md says that a shape which goes in parts "shows once the pupil
+has them all". The parts needn't be from one round: `--miss 0-10,13-20` hears the other two, and shows it.
+
+**Seen:** no stroke 1 until 31.75 s, when the next round has sent it again. The pupil does see "Catching
+up". The cost is one more round, which on a full board is long: see 6 below.
+
+### For the owner to decide
+An owner could fairly have wanted each of these, but each could hurt a user. They follow on from 5 above.
+
+6. **In a lesson of real length, a short dropout isn't mended until hours after the class.** I drew the
+   sample's 23 strokes every 30 s for 45 minutes, with no erasures, at `-a 20 --repeat 25`. With
+   `--miss 2400-2402`, the two lost strokes came at about 12,000 s, which is 2 hours 40 minutes later.
+   The stream lasts over 14 hours. README.md says that the wait grows with the board, but its longest
+   figure is 330 s.
+7. **A second `--miss` replaces the first, with no warning.** On the sample at `-a 20 --repeat 25`,
+   `--at 100 --miss 0-50 --miss 200-210` shows all 22 strokes and no "Catching up". `--miss 0-50,200-210`
+   shows 10, and "Catching up". The last `--at` or `-a` wins too, but outages look as if they'd add up.
+8. **One dropped byte loses all the rest of a sturdy stream.** Without its 101st byte, that same stream
+   ends with 4 of its 22 strokes, and is reported as cut short. A latecomer's recording that starts when
+   they join (`tail -c +1001`) gets "that isn't a whiteboard stream". README.md does ask for a byte in
+   every slot, so a recorder has to count the teacher's slots exactly.
+9. **A plain stream recorded over a longer sturdy one shows the old lesson.** I encoded
+   `1 stroke 0,0 10,10`, and laid it over that same stream by `dd conv=notrunc`. `list` shows the sample's
+   22 strokes, with exit 0 and no warning, and not "the stream has bytes after its end". NOTES.md says
+   that such a file is taken as sturdy. It's the same recorder's habit as in bug 1.
