@@ -1,12 +1,7 @@
 # Notes
 
 ## Open questions about the spec
-- **What does undoing an `erase` send?** The board has to look as it did, and rules 4 and 8 say that an
-  erased stroke never returns. So each of its strokes is sent again as a new one with the same points.
-- **What number does such a stroke have?** In the lesson it keeps its own, and only `stroke` lines use
-  up numbers, so an undo never changes what a later `erase` means. `list` numbers strokes as they're
-  sent, so from there on its numbers are higher than the lesson's. Showing the lesson's numbers would
-  take a change to both formats.
+None.
 
 ## Rules that must always hold
 1. My link is never asked to carry more than its allowance in any one second.
@@ -59,6 +54,7 @@ With either stream:
   or has just the same bytes, however the lesson was read. An empty file doesn't count as a copy.
 
 ### Undo
+- An undone erasure's strokes are sent as new ones, and `list` numbers strokes as they're sent.
 - One `undo` takes back a whole `erase` line. Its strokes come back in the order of their numbers.
 - A stroke that comes back counts as one more stroke, in "Still to arrive" and in `encode`'s summary.
   It's sent even if the same `undo COUNT` goes on to remove it. A pupil who missed both the erasure
