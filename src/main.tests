@@ -64,6 +64,18 @@ test "encode doesn't write over a lesson that it reads from standard input" with
   })
 }
 
+const kept_lesson = "--out begins like a lesson, so it wasn't replaced"
+
+test "encode doesn't write over a lesson that it's only given a part of" with scenarios {
+  with_tool(() => {
+    monday = "# Monday\n\n1 stroke 0,0 10,10\n2 stroke 5,5\n3 strke 9,9\n"
+    write_file("monday", monday)
+    expect run_command("encode - -a 20 -o monday", input: "1 stroke 0,0 10,10\n2 stroke 5,5\n")
+      == failure(2, kept_lesson)
+    expect read_file("monday") == monday
+  })
+}
+
 test "an empty file isn't taken for an empty lesson's own" with scenarios {
   with_tool(() => {
     write_file("out", "")
