@@ -76,6 +76,61 @@ test "encode doesn't write over a lesson that it's only given a part of" with sc
   })
 }
 
+// What may come before a file's first line. The long ones take more than one read.
+type Preamble = blank | spaces | comment(List<u8>) | long_comment | many_blanks
+
+table FirstLine | content: Str                     | is_stroke: Bool {
+  dot           | "1 stroke 0,0"                   | true
+  spaced        | "\t 0.5  stroke -1,2\t3,4 # été" | true
+  latest        | "1000000000 stroke 7,7#"         | true
+  misspelled    | "1 strke 0,0"                    | false
+  untimed       | "stroke 0,0"                     | false
+  too_fine      | "1.0001 stroke 0,0"              | false
+  off_the_board | "1 stroke 2147483648,0"          | false
+  erasure       | "1 erase 1"                      | false
+  undone        | "1 undo"                         | false
+  binary        | "WB1\u{14}\u{0}"                 | false
+}
+
+test "encode replaces a file unless its first line is a stroke, whatever is around that" (
+  has_mark: Bool,
+  preamble: List<Preamble>,
+  first: FirstLine,
+  more_points: u16,
+  ending: u8,
+  rest: List<u8>?,
+  is_sturdy: Bool,
+) with scenarios {
+  line_end = ["\n", "\r\n", "\r"][ending % 3]
+  var file = concat([if has_mark { "\u{feff}" } else { "" }])
+  for line in preamble.first_items(4) {
+    file += match line {
+      :blank => []
+      :spaces => concat([" \t "])
+      :comment(bytes) => concat([" #", bytes.filter(byte => byte != '\r' and byte != '\n')])
+      :long_comment => concat(["# 1 stroke 0,0 é".repeat(700)])
+      :many_blanks => concat([line_end.repeat(5000)])
+    }
+
+    file.extend(line_end)
+  }
+
+  file.extend(first.content + " -10,20".repeat(more_points % 3000))
+  if rest is some(bytes) { file += concat([line_end, "2 stroke 5,5", line_end, bytes]) }
+
+  with_tool(() => {
+    command = if is_sturdy { "encode lesson -a 10 --repeat 50" } else { "encode lesson -a 10" }
+    write_file("out", file)
+    if first.is_stroke {
+      expect run_command("{command} -o out") == failure(2, kept_lesson)
+      expect read_file_bytes("out") == file
+    } else {
+      expect run_command("{command} -o out") == run_command("{command} -o new")
+      expect read_file_bytes("out") == read_file_bytes("new")
+    }
+  })
+}
+
 test "an empty file isn't taken for an empty lesson's own" with scenarios {
   with_tool(() => {
     write_file("out", "")

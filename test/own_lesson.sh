@@ -13,6 +13,7 @@ redirected() { "$PROGRAM" encode - -a 10 -o "$1" < lesson; }
 redirected_both_ways() { "$PROGRAM" encode - -a 10 -o "$1" <> lesson; }
 piped() { cat lesson | "$PROGRAM" encode - -a 10 -o "$1"; }
 piped_by_device() { cat lesson | "$PROGRAM" encode /dev/stdin -a 10 -o "$1"; }
+filtered() { head -1 lesson | "$PROGRAM" encode - -a 10 -o "$1"; }
 
 lay_out() {
   rm -f lesson soft hard
@@ -37,6 +38,13 @@ for encode in by_name by_link by_device redirected redirected_both_ways piped pi
   tr 0 1 < lesson > other
   $encode other 2> log && cmp -s other expected || complain "$encode didn't replace another file"
   $encode /dev/stdout 2> log | cmp -s - expected || complain "$encode didn't write to a pipe"
+done
+
+for out in lesson soft hard /dev/stdout; do
+  lay_out
+  filtered "$out" >> lesson 2> log
+  code=$?
+  test $code -eq 2 && cmp -s lesson original || complain "filtered to $out wasn't refused"
 done
 
 exit $status
