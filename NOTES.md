@@ -26,6 +26,7 @@ With either stream:
 
 11. Once everything has arrived, my board looks just like the teacher's, however often they pressed
     undo.
+12. `encode` never writes over a file that begins like a lesson.
 
 ## Other rules that a user would notice
 - A stroke that's erased before the link gets to it is still sent.
@@ -52,6 +53,7 @@ With either stream:
 - Pictures are framed around all of the stream's strokes, so that different moments line up.
 - `encode` prints its summary on standard error, and refuses an `--out` that's the lesson's own file
   or has just the same bytes, however the lesson was read. An empty file doesn't count as a copy.
+- An `--out` that has something in it but can't be read is refused too, since it may be a lesson.
 
 ### Undo
 - An undone erasure's strokes are sent as new ones, and `list` numbers strokes as they're sent.

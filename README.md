@@ -33,6 +33,9 @@ A `-` for the lesson to encode, or for the stream to show, is standard input. Th
 an invalid lesson or stream, 2 for a wrong option, a file that can't be read or a stream that would be
 too long, and 3 if the output can't be written.
 
+`encode` replaces its `--out`, unless that's the lesson itself or a file that begins like a lesson: its
+first line, apart from comments and blank lines, is a valid `stroke` line. Then it exits with 2.
+
 ## On a bad link
 `--repeat PERCENT`, from 10 to 90, makes a **sturdy** stream, which a pupil can pick up anywhere. That
 share of the spare bytes goes to **rounds**, which repeat every surviving stroke's rough shape and tell

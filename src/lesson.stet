@@ -124,7 +124,7 @@ const byte_order_mark = "\u{feff}"
 
 pub fn parse(text: [u8]) -> Lesson {
   var teacher = Teacher()
-  for index, line in lines_of(text.strip_prefix(byte_order_mark) else text) {
+  for index, line in lines_of(text) {
     read_line(edit teacher, line) catch mistake {
       fail InvalidLine { line_number: index + 1, mistake }
     }
@@ -133,10 +133,30 @@ pub fn parse(text: [u8]) -> Lesson {
   teacher.finish()
 }
 
+// Returns true if a file's first line, apart from comments and blank lines, is a valid stroke. It's
+// given the file's first bytes, and returns none if it needs more of them.
+pub fn begins_with_stroke(start: [u8], is_whole_file: Bool) -> Bool? {
+  lines = lines_of(start)
+  var teacher = Teacher()
+  for index, line in lines {
+    // A huge file may have no line ending, but one control character shows that it's no lesson.
+    if index == lines.size - 1 and not is_whole_file {
+      (content, _comment) = line.cut('#')
+      return if content.any(byte => byte < ' ' and not byte.is_space()) { false } else { none }
+    }
+
+    // There's nothing to erase or undo yet, so only a stroke leaves an event.
+    read_line(edit teacher, line) catch _ { return false }
+    if not teacher.lesson.events.is_empty() { return true }
+  }
+
+  false
+}
+
 // A line ends in LF, CR LF or CR.
 fn lines_of(text: [u8]) -> List<[u8]> {
   var lines = List<[u8]>()
-  for piece in text.split('\n') {
+  for piece in (text.strip_prefix(byte_order_mark) else text).split('\n') {
     for line in (piece.strip_suffix("\r") else piece).split('\r') { lines.push(line) }
   }
 

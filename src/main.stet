@@ -62,6 +62,13 @@ const invalid_input: u8 = 1
 const cant_start: u8 = 2
 const cant_write: u8 = 3
 
+// Rule 12. No file is written until it has been found not to begin like a lesson.
+claim before io.save_or_print(out, _) {
+  out is some(path) and last begins_like_lesson(path) returned false
+}
+
+claim never uses files except [files.read, io.is_same_file, io.save_or_print]
+
 fn main() -> u8 {
   command = cli.read<Command>("whiteboard") catch e { return cli.report(e) }
   run(command) catch failure {
@@ -115,8 +122,32 @@ fn encode_sturdy(lesson: Lesson, allowance: Allowance, percent: Percent, out: Pa
 }
 
 fn write_stream(out: Path, stream: [u8]) {
+  is_kept = begins_like_lesson(out) catch e {
+    fail Failure { exit_code: cant_start, message: "can't tell if --out is a lesson: {e}" }
+  }
+
+  if is_kept {
+    fail Failure {
+      exit_code: cant_start,
+      message: "--out begins like a lesson, so it wasn't replaced",
+    }
+  }
+
   io.save_or_print(out, add => add(stream)) catch e {
     fail Failure { exit_code: cant_write, message: "{e}" }
+  }
+}
+
+// Only an ordinary file is read, since reading a pipe or a terminal would wait.
+fn begins_like_lesson(path: Path) -> Bool {
+  found = io.stat(path) else return false
+  if found.kind is not :file or found.size == 0 { return false }
+
+  var file = io.reader(path), wanted = 4096
+  loop {
+    is_whole = file.fill(wanted) < wanted
+    if lesson.begins_with_stroke(file.buffered(), is_whole) is some(answer) { return answer }
+    wanted = 2 * file.buffered().size
   }
 }
 

@@ -33,9 +33,9 @@ for encode in by_name by_link by_device redirected redirected_both_ways piped pi
     test $code -eq 2 && cmp -s lesson original || complain "$encode to $out wasn't refused"
   done
 
-  # Any other file is written, even one that's just as long as the lesson, and so is a pipe.
+  # A file that's no lesson is written, even one that's just as long, and so is a pipe.
   lay_out
-  tr 0 1 < lesson > other
+  tr s z < lesson > other
   $encode other 2> log && cmp -s other expected || complain "$encode didn't replace another file"
   $encode /dev/stdout 2> log | cmp -s - expected || complain "$encode didn't write to a pipe"
 done
