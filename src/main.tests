@@ -12,6 +12,8 @@ const sample = """
   5 erase 2
   """
 
+const pythagoras: [u8] = embed "../examples/pythagoras.lesson"
+
 fn with_tool(scene: fn()) {
   scenarios.run(main, autostart: false, files: [("lesson", sample)], scene)
 }
@@ -362,6 +364,14 @@ test "--miss shows a pupil who heard nothing at those times" with scenarios {
   })
 }
 
+test "a second --miss adds to the first" with scenarios {
+  with_tool(() => {
+    expect run_command("encode - -a 20 --repeat 25 -o stream", input: pythagoras).exit_code == 0
+    expect run_command("list stream --at 100 --miss 0-50 --miss 200-210").stdout.lines()[..2]
+      == ["At 100.000 s, after 2000 bytes: 10 strokes, 67/140 points, error 6.83", "Catching up"]
+  })
+}
+
 test "a pupil who misses the end is cut short" with scenarios {
   with_sturdy_stream(_ => {
     expect run_command("list stream --at 13 --miss 0-99") == CommandResult {
@@ -496,8 +506,6 @@ test "a bad undo is reported with its line, and nothing is written" with scenari
     expect read_file("out") is none
   })
 }
-
-const pythagoras: [u8] = embed "../examples/pythagoras.lesson"
 
 test "a lesson without undo gives the very bytes that it did before there was one" {
   known = lesson.parse(pythagoras)
