@@ -372,6 +372,29 @@ test "a second --miss adds to the first" with scenarios {
   })
 }
 
+// Each outage joins the one before it by a comma, or else has a --miss of its own.
+test "outages mean the same in every view, however they're split among options" (
+  outages: [(u8, u8, Bool); 4],
+) with scenarios {
+  var joined = "--miss 0-3", split = "--miss 0-3"
+  for (start, length, is_apart) in outages {
+    times = "{start % 62}-{start % 62 + length % 9}.5"
+    joined += ",{times}"
+    split += if is_apart { " --miss {times}" } else { ",{times}" }
+  }
+
+  with_tool(() => {
+    expect run_command("encode - -a 20 --repeat 50 -o stream", input: long_sample).exit_code == 0
+    for command in ["list", "draw", "svg"] {
+      for at in [2, 15, 61] {
+        shown = run_command("{command} stream --at {at} {joined}")
+        expect shown.stdout.contains("At {at}.000 s")
+        expect run_command("{command} stream --at {at} {split}") == shown
+      }
+    }
+  })
+}
+
 test "a pupil who misses the end is cut short" with scenarios {
   with_sturdy_stream(_ => {
     expect run_command("list stream --at 13 --miss 0-99") == CommandResult {
