@@ -54,8 +54,9 @@ These print, before the strokes:
 
 `list`, `draw` and `svg` recognize a sturdy stream, and leave out any message that's damaged. A
 recording has to keep one byte for each slot from the lesson's start, with anything at all where the
-link was down. `--miss 0-4.5,10-20` shows a pupil who heard nothing in those seconds. **Catching up**
-means that the pupil has missed something, and isn't yet sure which strokes are on the board.
+link was down. `--miss 0-4.5,10-20` shows a pupil who heard nothing in those seconds, and so does
+`--miss 0-4.5 --miss 10-20`. **Catching up** means that the pupil has missed something, and isn't yet
+sure which strokes are on the board.
 
 ### What it costs, and how long a latecomer waits
 These are measured on examples/pythagoras.lesson, which is 18 s of handwriting, at 20 bytes a second.

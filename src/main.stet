@@ -30,15 +30,15 @@ data EncodeOptions {
 }
 
 data ViewOptions {
-  at: Seconds?,       // the moment to show, if not the end
-  lesson: cli.File?,  // the original, to measure the error against
-  miss: Outages?,     // times when the pupil hears nothing of a sturdy stream, as in 0-4.5,10-20
+  at: Seconds?,         // the moment to show, if not the end
+  lesson: cli.File?,    // the original, to measure the error against
+  miss: List<Outages>,  // times when the pupil hears nothing of a sturdy stream, as in 0-4.5,10-20
 }
 
 data DrawOptions {
   at: Seconds?,         // the moment to show, if not the end
   lesson: cli.File?,    // the original, to measure the error against
-  miss: Outages?,       // times when the pupil hears nothing of a sturdy stream, as in 0-4.5,10-20
+  miss: List<Outages>,  // times when the pupil hears nothing of a sturdy stream, as in 0-4.5,10-20
   width: Columns = 80,  // the picture's width in characters
 }
 
@@ -180,10 +180,10 @@ fn summary(lesson: Lesson, stream: [u8], rough_by: Int, exact_by: Int, rate: All
   "{strokes} in {stream.size} bytes: all there by {rough} s, and exact by {exact} s"
 }
 
-fn read_view(stream_path: Path?, moment: Seconds?, lesson_path: Path?, missed: Outages?) -> View {
+fn read_view(stream_path: Path?, moment: Seconds?, lesson_path: Path?, miss: [Outages]) -> View {
   stream = read_input(stream_path)
   original: Lesson? = if lesson_path is some(path) { parse_lesson(read_input(path)) } else { none }
-  view.at(stream, moment, original, missed) catch e {
+  view.at(stream, moment, original, outages.joined(miss)) catch e {
     message = match e {
       ReadError(error) => error.message
       StreamError(error) => error.message

@@ -28,6 +28,13 @@ pub Outages is FromText {
   }
 }
 
+// Several `--miss` options mean the same as one that has all of their times.
+pub fn joined(options: [Outages]) -> Outages? {
+  if options.is_empty() { return none }
+
+  Outages { all: options.flat_map(option => option.all) }
+}
+
 // Returns the slots that overlap each outage, even in part.
 pub fn Outages.spans(self, allowance: Allowance) -> List<Span> {
   @all.map(outage => Span {
