@@ -395,6 +395,30 @@ test "outages mean the same in every view, however they're split among options" 
   })
 }
 
+test "a pupil who joins a fast link at the printed time gets every stroke" with scenarios {
+  with_tool(() => {
+    sent = run_command("encode - -a 20000 --repeat 25 -o stream", input: pythagoras)
+    expect sent.stderr.contains("exact by 17.809 s")
+    expect run_command("list stream --miss 0-17.809").stdout
+      .lines()[0]
+      .ends_with("22 strokes, 620/620 points, error 0.00")
+  })
+}
+
+test "so does one whose link comes back then" with scenarios {
+  with_tool(() => {
+    line = List.filled_by(60, x => "{x},0").join(" ")
+    write_file("lesson", "0 stroke {line}\n1 stroke 5,5\n")
+    sent = run_command("encode lesson -a 50000 --repeat 25 -o stream")
+    expect sent.stderr.contains("all there by 1.001 s, and exact by 1.001 s")
+    expect run_command("list stream --at 1.003 --miss 1-1.001") == printed([
+      "At 1.003 s, after 50150 bytes: 2 strokes, 61/61 points, error 0.00",
+      "stroke 1 (60/60 points, error 0.00): {line}",
+      "stroke 2 (1/1 points, error 0.00): 5,5",
+    ])
+  })
+}
+
 test "a pupil who misses the end is cut short" with scenarios {
   with_sturdy_stream(_ => {
     expect run_command("list stream --at 13 --miss 0-99") == CommandResult {
