@@ -122,6 +122,16 @@ fn ids_after(deeds: [Timed]) -> List<Int> {
   ids
 }
 
+// True if the pupil has exactly the board that the teacher ends with, and knows it.
+fn is_exact(shown: View, deeds: [Timed]) -> Bool {
+  originals =
+    deeds.filter_map(timed => if timed.deed is :draw(points) { some(points) } else { none })
+  not shown.is_catching_up
+    and not shown.is_cut_short
+    and shown.strokes.map(stroke => Int(stroke.id)) == ids_after(deeds)
+    and shown.strokes.all(stroke => stroke.points == originals[stroke.id] and stroke.error == 0)
+}
+
 // Checks what a pupil is shown at a moment.
 fn look(run: Run, bad: Damaged, ms: Int) {
   slots = min(ms * run.rate / 1000, run.stream.size)
@@ -224,15 +234,32 @@ test "the closing copy gives exactly the teacher's board, whatever came before" 
   run = watch(deeds_of(shortened(script)), rate, percent)
   before =
     damage(run, faults.filter(fault => fault.harm is not (:outage | :cut))).bytes[..run.closing]
-  originals = run.recorded.strokes()
   for start in [copy before, List.filled(run.closing, u8(0))] {
-    shown = view.at(start + run.stream[run.closing..], none, none)
-    expect not shown.is_catching_up and not shown.is_cut_short
-    expect shown.strokes.map(stroke => Int(stroke.id)) == ids_after(run.deeds)
-    expect shown.strokes.all(
-      stroke => stroke.points == originals[stroke.id].value and stroke.error == 0
-    )
+    expect is_exact(view.at(start + run.stream[run.closing..], none, none), run.deeds)
   }
+}
+
+test "so it does for a pupil who joins at the printed time, at any allowance" (
+  script: Script,
+  digits: SlowRate,
+  zeros: u8,
+  more: u8,
+  percent: Percent,
+) {
+  // A faster link gets a quicker lesson, to keep the stream short.
+  scale = Int(10).pow(zeros % 5)
+  rate = digits * scale + more
+  deeds = deeds_of(shortened(script)).map(timed => Timed { ..timed, ms: timed.ms / scale })
+  known = lesson.parse(lesson_text(deeds))
+  sent = broadcast.encode(known, rate, percent)
+  printed = seconds((1000 * sent.exact_by).ceil_div(rate))
+  shown = view.at(sent.stream, none, known, Outages { all: [Outage { from: 0, to: printed }] })
+  expect is_exact(shown, deeds)
+
+  // The wait for the closing copy is under a millisecond, and so is no slots on a slow link.
+  var start = sent.exact_by
+  while frame.read(sent.stream, start)?.fact is not some(:tally(_)) { start += 1 }
+  expect 1000 * (start - sent.exact_by) < rate
 }
 
 test "each byte of a short stream may be changed" {
