@@ -88,4 +88,5 @@ With either stream:
 - Bytes after the end are counted in the caption, and otherwise ignored.
 - A file that starts like a plain stream is still taken as sturdy, if it isn't a whole plain stream
   and has a sound message in it.
-- "Sent again by" is when the stream ends. The closing copy starts at "exact by".
+- "Sent again by" is when the stream ends. The closing copy starts in the slot that the printed
+  "exact by" falls in. Above 1,000 bytes a second, that leaves the link idle for under a millisecond.

@@ -25,6 +25,11 @@ grep -q '^Catching up' drawn
 "$PROGRAM" svg stream > drawn
 test "$(grep -c '^<path' drawn)" -eq 9000
 
+# On the fastest link, rounding "exact by" up to a millisecond passes over a million slots.
+echo '0 stroke 0,0' | "$PROGRAM" encode - --allowance 1000000000 --repeat 25 --out stream 2> summary
+grep -q 'exact by 0.001 s' summary
+"$PROGRAM" list stream --miss 0-0.001 | grep -q '^stroke 1 '
+
 # At 1,000 bytes a second, this dot takes 8 bytes and the closing copy 35.
 echo '99999.957 stroke 0,0' > longest
 "$PROGRAM" encode longest --allowance 1000 --repeat 10 --out stream

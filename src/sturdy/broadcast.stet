@@ -160,7 +160,11 @@ fn Planner.continue_review(edit self, due: Slot?) -> Bool {
 
 // Sends the closing copy, and the end.
 fn close(edit out: Transmitter) {
-  // The summary rounds its times up, so a pupil who tunes in at "exact by" may lose this message.
+  // The summary rounds "exact by" up to a millisecond, which on a fast link is many slots later.
+  printed = link.time_after(out.bytes.size, out.allowance)
+  out.idle_until(link.slots_ended_by(printed, out.allowance))
+
+  // That time may be part way through a slot, so a pupil who tunes in then may lose this message.
   out.send(:tally(out.tally()))
 
   var round = Round(out), review = Review(out)
