@@ -419,6 +419,26 @@ test "so does one whose link comes back then" with scenarios {
   })
 }
 
+test "a rough shape shows once both its halves are heard, in either order" with scenarios {
+  with_tool(() => {
+    zigzag = "0,0 0,90 30,0 30,90 60,0 60,90 90,0 90,90"
+    dots = List.filled_by(10, i => "{4 * i + 4} stroke 9,0\n").join("")
+    write_file("lesson", "1 stroke {zigzag}\n{dots}")
+    expect run_command("encode lesson -a 12 --repeat 50 -o stream").stderr.contains("again")
+
+    cases: List<(Str, List<Int>, Str)> = [
+      ("--miss 0-10 --miss 13-20", [2, 4, 6, 7], "5 strokes, 12/12"),
+      ("--miss 0-12,21-22", [2, 3, 4, 5, 6, 7], "7 strokes, 14/14"),
+    ]
+    for (miss, numbers, counts) in cases {
+      var lines = "At 25.000 s, after 300 bytes: {counts} points, error 0.00\nCatching up\n"
+      lines += "stroke 1 (8/8 points, error 0.00): {zigzag}\n"
+      for number in numbers { lines += "stroke {number} (1/1 points, error 0.00): 9,0\n" }
+      expect run_command("list stream --at 25 {miss}") == CommandResult { stdout: lines }
+    }
+  })
+}
+
 test "a pupil who misses the end is cut short" with scenarios {
   with_sturdy_stream(_ => {
     expect run_command("list stream --at 13 --miss 0-99") == CommandResult {
