@@ -9,6 +9,7 @@ import ../classroom {
 import ../geometry { Distance, Mark }
 import ../listing
 import ../model { Walk }
+import ../outline
 import ../svg
 import ../view { Lag, View, VisibleStroke }
 import ./broadcast { Percent }
@@ -75,16 +76,11 @@ fn Damaged.view(self, ms: Int?, known: Lesson?) -> View {
 // Returns the strokes that some messages leave, with errors that are measured against the lesson.
 fn strokes_from(run: Run, heard: [Told]) -> List<VisibleStroke> {
   var inks = run.inks.map(ink => Ink { ..ink, arrivals: List.filled<Int?>(ink.points.size, none) })
-  var main_heard = List.filled(inks.size, 0), is_gone = List.filled(inks.size, false)
+  var is_gone = List.filled(inks.size, false)
   for told in heard {
     match told.fact {
       :gone(first, last) => for id in first..=last { is_gone[id] = true }
-      :shape(id, shape) => {
-        for mark in shape.marks { inks[id].arrivals[mark.index] = 0 }
-        if shape.earlier <= main_heard[id] {
-          main_heard[id] = max(main_heard[id], shape.earlier + shape.marks.size)
-        }
-      }
+      :shape(id, shape) => for mark in shape.marks { inks[id].arrivals[mark.index] = 0 }
       :points(id, marks) => for mark in marks { inks[id].arrivals[mark.index] = 0 }
       :idle | :tally(_) | :end(_) => {}
     }
@@ -92,7 +88,8 @@ fn strokes_from(run: Run, heard: [Told]) -> List<VisibleStroke> {
 
   var strokes = List<VisibleStroke>()
   for id, ink in inks {
-    if is_gone[id] or main_heard[id] < run.inks[id].main_count() { continue }
+    has_rough_shape = outline.main_points(ink.points).all(index => ink.has(index, 0))
+    if is_gone[id] or not has_rough_shape { continue }
     strokes.push(VisibleStroke {
       id,
       points: List

@@ -37,6 +37,23 @@ test "a shape in parts shows once none is missing" {
   expect board_after([start, middle, finish, tally(1, 1)]) == "0:0,2,5,8 sure"
 }
 
+test "it does however the parts were split, and in whatever order they come" (
+  size: u8,
+  parts: List<(u8, u8)>,
+) {
+  main: List<Size> = List.filled_by(size % 16 + 1, rank => 3 * rank)
+  var pupil = Pupil(), is_heard = List.filled(main.size, false)
+  for (a, b) in parts {
+    (start, end) = (min(a % main.size, b % main.size), max(a % main.size, b % main.size) + 1)
+    marks = marks_at(main[start..end])
+    pupil.hear(:shape(0, Shape { marks, earlier: start, is_last: end == main.size }))
+    for rank in start..end { is_heard[rank] = true }
+
+    expect pupil.inks[0].is_shown() == not is_heard.has(false)
+    expect is_heard.has(false) or pupil.inks[0].marks() == marks_at(main)
+  }
+}
+
 test "an erased stroke never returns, even if it had never been seen" {
   expect board_after([stroke(0), :gone(0, 1), stroke(0), stroke(1), stroke(2)]) == "2:0,8 unsure"
 }
