@@ -73,7 +73,8 @@ With either stream:
 - `--repeat` is a share of the spare bytes that carry something. The few slots before an event that
   the next message doesn't fit in stay idle, and count for neither side.
 - A round covers the strokes that had been sent when it began. If a rough shape's repeat doesn't fit
-  before the next event, it goes in parts, and shows once the pupil has them all.
+  before the next event, it goes in parts, and shows as soon as those that the pupil has heard cover it,
+  in any order and from any rounds.
 - A point that's heard before its stroke is kept, and shows when the stroke does.
 - "Catching up" starts with the first slot of a `--miss`, or of a message that's damaged or cut off,
   even if the damage is later in that message, so the warning can come a message early. It also

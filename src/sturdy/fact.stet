@@ -44,6 +44,8 @@ fn can_be_shape(marks: Marks, earlier: Size) -> Bool {
   (earlier > 0 or marks[0].index == 0) and marks[marks.size - 1].index < 1 << 56
 }
 
+pub fn Shape.last_index(self) -> Size { @marks[@marks.size - 1].index }
+
 // Points of one stroke, in the order that the pen visited them.
 pub type Marks = List<Mark> where it.size > 0
 

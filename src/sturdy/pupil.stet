@@ -5,15 +5,14 @@ import sorted { SortedMap }
 import ../geometry { Mark, Point }
 import ../lesson { Drawing, StrokeId }
 import ./fact { Fact, Marks, Shape, Tally }
+import ./parts { Parts }
 import ./truth
-
-type Whole = Int where it >= 0
 
 // What has been heard of one stroke. An erased one keeps its points, to measure errors against.
 pub type Ink {
   arrived: SortedMap<Size, Point> = SortedMap.new(),
-  main_heard: Whole = 0,                 // How many of its main points, from the first on.
-  pub readonly full_size: Size? = none,  // It's known once all of them have been heard.
+  parts: Parts = Parts(),
+  pub readonly full_size: Size? = none,  // It's set once the parts cover its rough shape.
 
   // If it's erased, so is every stroke from it up to this id. Each round tells of the same erased
   // strokes again, and this lets a whole run of them be passed over at once.
@@ -29,6 +28,7 @@ pub fn Ink.is_shown(self) -> Bool { @full_size is not none and not @is_erased() 
 pub spec fn Ink.is_of(self, drawing: Drawing) -> Bool {
   (drawing.is_erased or not @is_erased())
     and (@full_size is none or @full_size is some(size) and size == drawing.points.size)
+    and (@parts.full_size is none or @parts.full_size == drawing.points.size)
     and every entry in @arrived.entries() {
       entry.key < drawing.points.size and drawing.points[entry.key] == entry.value
     }
@@ -46,7 +46,7 @@ pub fn Ink.marks(self) -> List<Mark> {
 
 fn Ink.add(edit self, marks: Marks) {
   claim @full_size == old @full_size and @erased_until == old @erased_until
-  claim @main_heard == old @main_heard
+  claim identical(@parts, old @parts)
   claim every mark in marks { @arrived.has(mark.index) }
   claim every entry in @arrived.entries() {
     (old self).arrived.entries().has(entry)
@@ -209,11 +209,9 @@ fn Pupil.add_shape(edit self, id: StrokeId, shape: Shape) {
 
   edit ink = @inks[id]
   ink.add(shape.marks)
-  if ink.full_size is not none or ink.is_erased() or shape.earlier > ink.main_heard { return }
+  is_covered = ink.parts.add(shape)
+  if not is_covered or ink.full_size is not none or ink.is_erased() { return }
 
-  ink.main_heard = max(ink.main_heard, shape.earlier + shape.marks.size)
-  if shape.is_last {
-    ink.full_size = shape.marks[shape.marks.size - 1].index + 1
-    @shown_count += 1
-  }
+  ink.full_size = ink.parts.full_size
+  @shown_count += 1
 }

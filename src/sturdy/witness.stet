@@ -51,8 +51,7 @@ pub fn Witness.accepts(edit self, told: Fact, slots: Int) -> Bool {
     }
     :gone(_, _) => true
     :shape(id, shape) => {
-      last = shape.marks[shape.marks.size - 1].index
-      @has(id, shape.marks) and shape.is_last == (last == @strokes[id].size - 1)
+      @has(id, shape.marks) and shape.is_last == (shape.last_index() == @strokes[id].size - 1)
     }
     :points(id, marks) => @has(id, marks)
   }

@@ -2,9 +2,14 @@
 part of pupil
 
 spec fn Ink.is_blank(self) -> Bool {
-  @arrived.entries().is_empty() and @full_size is none and not @is_erased()
+  @arrived.entries().is_empty()
+    and @parts.full_size is none
+    and @full_size is none
+    and not @is_erased()
 }
 
 spec fn Ink.has_points_of(self, other: Ink) -> Bool {
-  identical(@arrived, other.arrived) and @full_size == other.full_size
+  identical(@arrived, other.arrived)
+    and identical(@parts, other.parts)
+    and @full_size == other.full_size
 }
