@@ -14,7 +14,7 @@ import ./sturdy/broadcast { Percent }
 import ./sturdy/outages { Outages }
 import ./sturdy/transmitter
 import ./svg
-import ./view { NotSturdy, View, WrongLesson }
+import ./view { Mixed, NotSturdy, View, WrongLesson }
 
 // Sends a teacher's pen strokes over a very slow link: rough shapes first, and then refinements.
 type Command =
@@ -188,6 +188,7 @@ fn read_view(stream_path: Path?, moment: Seconds?, lesson_path: Path?, miss: [Ou
       ReadError(error) => error.message
       StreamError(error) => error.message
       BoardError(error) => error.message
+      Mixed(_) => "the recording mixes two streams"
       WrongLesson(_) => "the stream wasn't made from that lesson"
       NotSturdy(_) => {
         fail Failure { exit_code: cant_start, message: "--miss needs a stream made with --repeat" }

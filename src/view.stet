@@ -38,6 +38,9 @@ pub data Lag { strokes: Int, erasures: Int }
 
 pub data WrongLesson {}
 
+// The messages that the pupil hears can't all be from one stream.
+pub data Mixed {}
+
 // Only a sturdy stream can be shown with some of it missed.
 pub data NotSturdy {}
 

@@ -3,7 +3,7 @@ import sorted
 import ../lesson { Lesson, Seconds }
 import ../link { Allowance }
 import ../message { ReadError }
-import ../view { WrongLesson }
+import ../view { Mixed, WrongLesson }
 import ./outages { Outages }
 import ./pupil { Pupil }
 import ./recording { Recording }
@@ -17,7 +17,8 @@ pub data Hearing {
 }
 
 // With no moment, `now` is the same as `whole`.
-pub fn play(recording: Recording, moment: Seconds?, lesson: Lesson?, missed: Outages?) -> Hearing {
+pub fn play(recording: Recording, moment: Seconds?, lesson: Lesson?, missed: Outages?) -> Hearing
+    fails Mixed | ReadError | WrongLesson {
   // No recording can crash it or keep it going forever. The exception is a stroke of 2^48 points,
   // which wouldn't fit in memory.
   claim never panics except [sorted.SortedMap.count_one_more]

@@ -1,0 +1,141 @@
+// Makes up messages that may contradict each other. The model tries every board and every stroke
+// that they could be about.
+import random
+import ../geometry { Mark, Point }
+import ../lesson
+import ../view { Mixed }
+import ./fact { Fact, Shape, Tally }
+import ./frame
+
+// ## The model
+
+// There are at most four strokes, and no point's index is over 5.
+pub fn could_be_one_stream(facts: [Fact]) -> Bool {
+  allowances = facts.filter_map(told => {
+    if told is :tally(tally) | :end(tally) { some(tally.allowance) } else { none }
+  })
+
+  Set.of(allowances).size <= 1
+    and could_be_one_board(facts)
+    and [0, 1, 2, 3].all(id => could_be_one_stroke(facts, id))
+}
+
+// `erased` has a bit for each stroke.
+data Board { drawn: Int, erased: Int }
+
+fn has_bit(bits: Int, at: Int) -> Bool { (bits >> at) % 2 == 1 }
+
+fn Board.fits(self, told: Fact) -> Bool {
+  is_erased = List.filled_by(@drawn, id => has_bit(@erased, id))
+  match told {
+    :idle => true
+    :tally(tally) | :end(tally) => {
+      tally.drawn == @drawn and tally.surviving == is_erased.count(is_gone => not is_gone)
+    }
+    :gone(first, last) => last < @drawn and not is_erased[first..=last].has(false)
+    :shape(id, _) | :points(id, _) => is_erased.get(id) == false
+  }
+}
+
+fn could_be_one_board(facts: [Fact]) -> Bool {
+  var all = List<Board>()
+  for drawn in 0..=4 {
+    all += List.filled_by(1 << drawn, erased => Board { drawn, erased })
+  }
+
+  var possible = copy all
+  for told in facts {
+    possible = all.filter(
+      after => after.fits(told) and possible.any(before => {
+        before.drawn <= after.drawn and (before.erased & ~after.erased) == 0
+      })
+    )
+  }
+
+  not possible.is_empty()
+}
+
+// Returns the indexes of a rough shape, which has the first point and one more for each bit.
+fn rough_shape(bits: Int) -> List<Size> {
+  List.filled_by<Size>(7, index => index).filter(index => has_bit(2 * bits + 1, index))
+}
+
+fn could_be_one_stroke(facts: [Fact], stroke: Int) -> Bool {
+  var shapes = List<Shape>(), marks = List<Mark>()
+  for told in facts {
+    if told is :shape(id, shape) and id == stroke {
+      shapes.push(shape)
+      marks.extend(shape.marks)
+    }
+
+    if told is :points(id, finer) and id == stroke { marks.extend(finer) }
+  }
+
+  marks.all(a => marks.all(b => a.index != b.index or a == b))
+    and List.filled_by(64, bits => rough_shape(bits)).any(main => {
+      marks.all(mark => mark.index <= main[main.size - 1]) and shapes.all(shape => {
+        end = shape.earlier + shape.marks.size
+        end <= main.size
+          and main[shape.earlier..end] == shape.marks.map(mark => mark.index)
+          and shape.is_last == (end == main.size)
+      })
+    })
+}
+
+// ## Made-up messages
+
+// The idle messages leave time for the strokes to have been sent.
+fn stream_of(facts: [Fact]) -> List<u8> {
+  var stream = List<u8>()
+  for _ in 0..4 { frame.put(edit stream, :idle) }
+  for told in facts { frame.put(edit stream, told) }
+  stream
+}
+
+// A fact that's refused is then left out, so that the later ones are tried on a long history.
+fn try_in_turn(facts: [Fact]) {
+  var kept = List<Fact>()
+  for told in facts {
+    kept.push(told)
+    if could_be_one_stream(kept) {
+      expect view.at(stream_of(kept), none, none) succeeds
+    } else {
+      expect view.at(stream_of(kept), none, none) fails Mixed {}
+      expect view.at(stream_of(kept), 0, lesson.parse("")) fails Mixed {}
+      _ = kept.pop()
+    }
+  }
+}
+
+test "what's said of the strokes drawn and erased is refused just if no lesson fits it" (
+  seed: u32,
+) {
+  var rng = random.new(seed)
+
+  // Later facts are about more strokes, and more erasures, as a real stream's are.
+  try_in_turn(List.filled_by(24, i => {
+    (a, b) = (rng.below(2 + i / 8), rng.below(2 + i / 8))
+    match rng.below(8) {
+      0 => Fact.gone(a, a)
+      1 => :gone(min(a, b), max(a, b))
+      2 | 3 => :points(a, [Mark { index: 1, point: geometry.origin }])
+      4 => :shape(a, Shape { marks: [Mark { index: 0, point: geometry.origin }] })
+      else => {
+        allowance = if rng.below(20) == 0 { 7 } else { 10 }
+        :tally(Tally { drawn: max(a, b) + 1, surviving: rng.below(4), allowance })
+      }
+    }
+  }))
+}
+
+test "what's said of a stroke's points is refused just if no stroke fits it" (seed: u32) {
+  var rng = random.new(seed)
+  try_in_turn(List.filled_by(12, _ => {
+    point = Point { x: if rng.below(10) == 0 { 1 } else { 0 }, y: 0 }
+    main = rough_shape(rng.below(32)).map(index => Mark { index, point })
+    earlier = rng.below(main.size)
+    end = earlier + 1 + rng.below(main.size - earlier)
+    if rng.below(3) == 0 { return Fact.points(0, copy main[earlier..end]) }
+    :shape(0, Shape { marks: copy main[earlier..end], earlier, is_last: end == main.size })
+  }))
+}
