@@ -15,7 +15,7 @@ None.
 7. A stream that's cut short is reported, and so is a plain one that breaks the format. No bytes
    crash the decoder.
 
-With a sturdy stream:
+With a recording of a single sturdy stream:
 
 8. Whatever I miss, each point that I'm shown is the teacher's own, in its place and never early, and
    a stroke that I've seen erased never returns.
@@ -27,6 +27,12 @@ With either stream:
 11. Once everything has arrived, my board looks just like the teacher's, however often they pressed
     undo.
 12. `encode` never writes over a file that begins like a lesson.
+
+With a sturdy stream that's recorded over an older one:
+
+13. If I hear everything from the printed "exact by" on, and no older stream's end before that, I end
+    with exactly the teacher's board, or I'm told that the recording mixes two streams.
+14. A recording of a single stream is never refused as mixed, whichever of its messages I miss.
 
 ## Other rules that a user would notice
 - A stroke that's erased before the link gets to it is still sent.
@@ -86,8 +92,14 @@ With either stream:
 - The header, each round and the end give the allowance. If a recording has lost them all, `--at` and
   `--miss` report it as cut short and show no board. Without them it's shown.
 - A `--miss` that covers the whole recording shows an empty board, which is cut short.
-- Bytes after the end are counted in the caption, and otherwise ignored.
+- Bytes after the first end that's heard are counted in the caption, and otherwise ignored.
 - A file that starts like a plain stream is still taken as sturdy, if it isn't a whole plain stream
   and has a sound message in it.
 - "Sent again by" is when the stream ends. The closing copy starts in the slot that the printed
   "exact by" falls in. Above 1,000 bytes a second, that leaves the link idle for under a millisecond.
+
+### Mixed recordings
+- Messages contradict each other if no one lesson could make them all true, in the order that they're
+  heard. Two different rough shapes for one stroke count, since its points decide its rough shape. When
+  a message comes, and what's left unsaid, don't count.
+- A mix is reported in place of a wrong `--lesson`, or of being cut short.

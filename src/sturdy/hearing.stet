@@ -4,6 +4,7 @@ import ../lesson { Lesson, Seconds }
 import ../link { Allowance }
 import ../message { ReadError }
 import ../view { Mixed, WrongLesson }
+import ./census { Census }
 import ./outages { Outages }
 import ./pupil { Pupil }
 import ./recording { Recording }
@@ -17,35 +18,41 @@ pub data Hearing {
 }
 
 // With no moment, `now` is the same as `whole`.
-pub fn play(recording: Recording, moment: Seconds?, lesson: Lesson?, missed: Outages?) -> Hearing
-    fails Mixed | ReadError | WrongLesson {
-  // No recording can crash it or keep it going forever. The exception is a stroke of 2^48 points,
+pub fn play(recording: Recording, moment: Seconds?, lesson: Lesson?, missed: Outages?) -> Hearing {
+  // No recording can crash it or keep it going forever. The exception is 2^48 strokes or points,
   // which wouldn't fit in memory.
   claim never panics except [sorted.SortedMap.count_one_more]
   claim terminates
 
-  spans = if missed is some(times) { times.spans(allowance_of(recording)) } else { [] }
-  last_slot = if moment is some(time) {
-    link.slots_ended_by(time, allowance_of(recording))
+  allowance = recording.allowance
+  spans = if missed is some(times) { times.spans(needed(allowance)) } else { [] }
+  last_slot = if (moment, allowance) is (some(time), some(rate)) {
+    link.slots_ended_by(time, rate)
   } else {
     Int.max_value()
   }
 
-  var witness: Witness? = if lesson is some(known) {
-    Witness(known, recording.allowance)
-  } else {
-    none
-  }
-
-  var whole = Pupil(), now: Pupil? = none
+  var witness: Witness? = if lesson is some(known) { Witness(known, allowance) } else { none }
+  var whole = Pupil(), now: Pupil? = none, census = Census(), fits_lesson = true
   has_ended = recording.listen(spans, (slots, news) => {
     if now is none and slots > last_slot { now = whole }
-    if news is some(told) { whole.hear(told) } else { whole.miss() }
-    if edit witness is some(teacher) {
-      told = news else return teacher.miss()
-      if not teacher.accepts(told, slots) { fail WrongLesson {} }
+    told = news else {
+      whole.miss()
+      if edit witness is some(teacher) { teacher.miss() }
+      return
     }
+
+    if told is :tally(tally) | :end(tally) and tally.allowance != allowance { fail Mixed {} }
+    if whole.contradicts(told) or not census.accepts(told) { fail Mixed {} }
+
+    whole.hear(told)
+    if fits_lesson and edit witness is some(teacher) { fits_lesson = teacher.accepts(told, slots) }
   })
+
+  // A mix comes before any other complaint, since it can make the right lesson look wrong.
+  if not census.adds_up() { fail Mixed {} }
+  if moment is not none { _ = needed(allowance) }
+  if not fits_lesson { fail WrongLesson {} }
 
   Hearing {
     now: now else whole,
@@ -57,6 +64,4 @@ pub fn play(recording: Recording, moment: Seconds?, lesson: Lesson?, missed: Out
 
 // The end gives the allowance, so a recording that lacks it is cut short, like a plain stream that
 // stops in its header.
-fn allowance_of(recording: Recording) -> Allowance {
-  recording.allowance else fail ReadError.cut_short
-}
+fn needed(allowance: Allowance?) -> Allowance { allowance else fail ReadError.cut_short }

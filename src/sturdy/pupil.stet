@@ -44,6 +44,25 @@ pub fn Ink.marks(self) -> List<Mark> {
   @arrived.iter().less_than(size).map((index, point) => Mark { index, point })
 }
 
+// Returns true if a point is past the stroke's end, or isn't the one that was heard before.
+fn Ink.contradicts(self, marks: Marks) -> Bool {
+  // Rule 14. The teacher's own points never contradict each other.
+  claim every drawing: Drawing {
+    if @is_of(drawing) and truth.are_of(marks, drawing.points) { not result }
+  }
+
+  marks.any(mark => {
+    @parts.full_size is some(size) and mark.index >= size
+      or @arrived.get(mark.index) is some(point) and point != mark.point
+  })
+}
+
+fn Ink.contradicts_shape(self, shape: Shape) -> Bool {
+  @contradicts(shape.marks)
+    or @parts.contradicts(shape)
+    or shape.is_last and @arrived.last() is some(point) and point.key > shape.last_index()
+}
+
 fn Ink.add(edit self, marks: Marks) {
   claim @full_size == old @full_size and @erased_until == old @erased_until
   claim identical(@parts, old @parts)
@@ -51,6 +70,11 @@ fn Ink.add(edit self, marks: Marks) {
   claim every entry in @arrived.entries() {
     (old self).arrived.entries().has(entry)
       or marks.has(Mark { index: entry.key, point: entry.value })
+  }
+
+  // Rule 13. An older point never stands in for one of these, unless that's a contradiction.
+  claim (old self).contradicts(marks) or every mark in marks {
+    @arrived.value_of(mark.index) is some(point) and marks.has(Mark { index: mark.index, point })
   }
 
   for mark in marks {
@@ -104,6 +128,15 @@ pub fn Pupil.miss(edit self) {
   claim @inks == old @inks
 
   @is_sure = false
+}
+
+// Returns true if the fact gives a stroke other points, or another size, than those before it did.
+pub fn Pupil.contradicts(self, told: Fact) -> Bool {
+  match told {
+    :shape(id, shape) => (@inks.get(id) else Ink {}).contradicts_shape(shape)
+    :points(id, marks) => @inks.get(id) is some(ink) and ink.contradicts(marks)
+    :idle | :tally(_) | :end(_) | :gone(_, _) => false
+  }
 }
 
 pub fn Pupil.hear(edit self, told: Fact) {
