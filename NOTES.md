@@ -1,7 +1,13 @@
 # Notes
 
 ## Open questions about the spec
-None.
+- **Which allowance times a `--miss`, if the recording has two?** It takes one to tell which messages
+  are heard. The program takes the one by which the first tally and the first end that are heard both
+  give that allowance, and refuses the recording as mixed if two pass. Rule 13 goes by that timing. So
+  if yesterday's header and end are heard, and by their allowance the `--miss` covers all of today's
+  stream, yesterday's board is shown. That can't be told from an old stream left in today's outage.
+- **Does rule 13 hold with `--lesson`?** An old message that no other contradicts may still contradict
+  today's lesson. That's reported as the wrong lesson, since calling it a mix would break rule 14.
 
 ## Rules that must always hold
 1. My link is never asked to carry more than its allowance in any one second.

@@ -508,6 +508,22 @@ test "a recording with yesterday's stroke in it is refused, unless that's missed
   })
 }
 
+test "yesterday's allowance is a mix, unless it's missed or comes after the end" with scenarios {
+  with_sturdy_stream(stream => {
+    expect run_command("encode lesson -a {each(200, 900)} --repeat 50 -o old").exit_code == 0
+    older = read_file_bytes("old") else panic("encode wrote it")
+    write_file("late", older[..2000] + stream[2000..])
+    expect run_command("list late") == failure(1, mixes)
+    expect run_command("list late --miss 0-3") == failure(1, mixes)
+
+    write_file("longer", stream + older[min(stream.size, older.size)..])
+    shown = printed(["At 13.000 s, after 6500 bytes: 1 stroke, 3/3 points, error 0.00", stroke_2])
+    expect run_command("list late --at 13 --miss 0-4 --lesson lesson") == shown
+    expect run_command("list longer --at 13 --miss 0-4") == shown
+    expect run_command("list longer --at 13") == shown
+  })
+}
+
 // ## Undo
 
 const slips = """

@@ -121,6 +121,11 @@ pub fn read(bytes: [u8]) -> Fact? {
   if input.is_at_end() { fact } else { none }
 }
 
+// A tally or an end is three numbers, of at most ten bytes each.
+pub fn may_be_tally(first_byte: u8, size: Int) -> Bool {
+  3 <= size <= 30 and first_byte % 8 is 1 | 2
+}
+
 fn read_from(edit input: Cursor) -> Fact? {
   head = read_size(edit input)
   n = head / 8

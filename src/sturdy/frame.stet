@@ -43,6 +43,11 @@ pub fn read(stream: [u8], slot: Size) -> Frame? {
   Frame { fact: try fact.read(stream[slot + 1..check_at]), size }
 }
 
+// Returns false if the first two bytes show that no tally or end starts in that slot.
+pub fn may_be_tally(stream: [u8], slot: Size) -> Bool {
+  slot + 1 < stream.size and fact.may_be_tally(stream[slot + 1], Int(stream[slot]) - 1 - check_size)
+}
+
 // Changing any one byte of a sound frame, after its size, makes it unsound.
 pub proof fn shows_change(stream: [u8], slot: Size, at: Size, byte: u8) {
   require read(stream, slot) is some(frame) and slot < at < slot + frame.size and byte != stream[at]

@@ -8,6 +8,7 @@ import ./census { Census }
 import ./outages { Outages }
 import ./pupil { Pupil }
 import ./recording { Recording }
+import ./timing
 import ./witness { Witness }
 
 pub data Hearing {
@@ -24,7 +25,12 @@ pub fn play(recording: Recording, moment: Seconds?, lesson: Lesson?, missed: Out
   claim never panics except [sorted.SortedMap.count_one_more]
   claim terminates
 
-  allowance = recording.allowance
+  allowance = if missed is some(times) {
+    timing.allowance_for(recording, times)
+  } else {
+    recording.allowance
+  }
+
   spans = if missed is some(times) { times.spans(needed(allowance)) } else { [] }
   last_slot = if (moment, allowance) is (some(time), some(rate)) {
     link.slots_ended_by(time, rate)

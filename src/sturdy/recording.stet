@@ -14,6 +14,9 @@ pub type Recording {
 // The slots from `start` up to `end`.
 pub data Span { start: Slot, end: Slot }
 
+// A tally or an end, which states an allowance.
+pub data Statement { slots: Span, allowance: Allowance, is_end: Bool }
+
 // Returns none if there's nothing sound in it.
 pub fn open(bytes: [u8]) -> Recording? {
   claim never panics
@@ -30,6 +33,33 @@ pub fn open(bytes: [u8]) -> Recording? {
 
     found = next_frame(bytes, start + frame.size) else return Recording { bytes, allowance: none }
   }
+}
+
+// This is much quicker than `statements`, since it checks no other kind of message.
+pub fn Recording.may_have_two_allowances(self) -> Bool {
+  for slot in 0..@bytes.size {
+    if frame.may_be_tally(@bytes, slot)
+        and frame.read(@bytes, slot)?.fact is some(:tally(tally) | :end(tally))
+        and tally.allowance != @allowance {
+      return true
+    }
+  }
+
+  false
+}
+
+// Returns them all, in order, even those after an end.
+pub fn Recording.statements(self) -> List<Statement> {
+  var found = List<Statement>(), slot: Size = 0
+  while next_frame(@bytes, slot) is some((start, frame)) {
+    slot = start + frame.size
+    if frame.fact is :tally(tally) | :end(tally) {
+      slots = Span { start, end: slot }
+      found.push(Statement { slots, allowance: tally.allowance, is_end: frame.fact is :end(_) })
+    }
+  }
+
+  found
 }
 
 // Passes on each fact that's heard, and none wherever something is missed, in order. Each comes
