@@ -293,6 +293,17 @@ test "list recognizes a sturdy stream, whatever its first bytes are" with scenar
   })
 }
 
+test "a caption says 1 byte, and otherwise bytes" with scenarios {
+  with_tool(() => {
+    expect run_command("encode - -a 20 --repeat 25 -o stream", input: long_sample).exit_code == 0
+    (at, count) =
+      each(("0", "0 bytes"), ("0.05", "1 byte"), ("0.1", "2 bytes"), ("50.05", "1001 bytes"))
+    for command in ["list", "draw", "svg"] {
+      expect run_command("{command} stream --at {at}").stdout.contains("after {count}:")
+    }
+  })
+}
+
 test "each view says that a pupil is catching up, and then what's still to arrive" with scenarios {
   with_sturdy_stream(stream => {
     write_file("heard", concat([stream[..5000], List.filled(5000, u8(0)), stream[10_000..]]))
