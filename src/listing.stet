@@ -10,6 +10,7 @@ pub fn list(view: View) -> Text {
 // Returns up to three lines about the whole board.
 pub fn caption(view: View) -> List<Text> {
   moment = if view.moment is some(time) { "At {time} s" } else { "At the end" }
+  bytes = if view.bytes_received == 1 { "1 byte" } else { "{view.bytes_received} bytes" }
   strokes = view.strokes.size.with_noun("stroke", "strokes")
   points = view.strokes.sum(stroke => stroke.points.size)
   full_size = view.strokes.sum(stroke => i128(stroke.full_size))
@@ -19,7 +20,7 @@ pub fn caption(view: View) -> List<Text> {
   )
 
   var lines: List<Text> = [
-    "{moment}, after {view.bytes_received} bytes: {strokes}, {points}/{full_size} points, {error}",
+    "{moment}, after {bytes}: {strokes}, {points}/{full_size} points, {error}",
   ]
   if view.is_catching_up { lines.push("Catching up") }
   if view.lag is some(lag) and (lag.strokes > 0 or lag.erasures > 0) {
