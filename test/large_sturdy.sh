@@ -25,6 +25,16 @@ grep -q '^Catching up' drawn
 "$PROGRAM" svg stream > drawn
 test "$(grep -c '^<path' drawn)" -eq 9000
 
+# The link is down from 10 s to 20 s, where the recorder leaves a stream of another allowance.
+head -100 long | "$PROGRAM" encode - --allowance 12000 --repeat 25 --out old 2> log
+dd if=old of=stream bs=13000 skip=10 seek=10 count=10 conv=notrunc 2> log
+code=0
+"$PROGRAM" list stream > listed 2> log || code=$?
+test $code -eq 1
+test ! -s listed
+grep -q 'mixes two streams' log
+"$PROGRAM" list stream --miss 10-20 | tail -n +2 | cmp - expected
+
 # On the fastest link, rounding "exact by" up to a millisecond passes over a million slots.
 echo '0 stroke 0,0' | "$PROGRAM" encode - --allowance 1000000000 --repeat 25 --out stream 2> summary
 grep -q 'exact by 0.001 s' summary
