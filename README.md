@@ -40,7 +40,7 @@ first line, apart from comments and blank lines, is a valid `stroke` line. Then 
 `--repeat PERCENT`, from 10 to 90, makes a **sturdy** stream, which a pupil can pick up anywhere. That
 share of the spare bytes goes to **rounds**, which repeat every surviving stroke's rough shape and tell
 which strokes are gone. The rest polish, or else repeat the finer points. A closing copy of the whole
-board comes last.
+board comes last, so a pupil who joins at the printed "exact by" still ends with all of it.
 
     tmp/main encode examples/pythagoras.lesson --allowance 20 --repeat 25 --out tmp/sturdy
     tmp/main list tmp/sturdy --at 100 --miss 0-50 --lesson examples/pythagoras.lesson
@@ -57,6 +57,14 @@ recording has to keep one byte for each slot from the lesson's start, with anyth
 link was down. `--miss 0-4.5,10-20` shows a pupil who heard nothing in those seconds, and so does
 `--miss 0-4.5 --miss 10-20`. **Catching up** means that the pupil has missed something, and isn't yet
 sure which strokes are on the board.
+
+**Start every recording, plain or sturdy, on an empty file.** A recorder that reuses one leaves an older
+stream's messages where the link was down. If those that the pupil hears contradict each other, about
+a stroke's points or size, which strokes have been drawn or erased, or the allowance, then `list`,
+`draw` and `svg` show nothing, say "the recording mixes two streams", and exit with 1. That holds
+whatever the moment, with or without `--lesson`. Messages in a `--miss`, or after the first end that's
+heard, don't count. But old messages that nothing contradicts can pass, and give a wrong board with no
+warning.
 
 ### What it costs, and how long a latecomer waits
 These are measured on examples/pythagoras.lesson, which is 18 s of handwriting, at 20 bytes a second.
@@ -111,7 +119,7 @@ someone has chosen so as to spell a message.
 
 A lesson of 4 million points encodes in about 4 s and 100 MB. A single huge stroke of an awkward shape
 takes quadratic time: about 8 s for a widening zigzag of 50,000 points. As a sturdy stream, that
-lesson takes about 4 s and 200 MB. Showing a recording of 100 MB takes a second or two, or 8 s if it's
+lesson takes about 4 s and 200 MB. Showing a recording of 100 MB takes about 2 s, or 8 s if it's
 nearly all noise. A stroke that an undo brings back shares its points in memory, but its rough shape
 is worked out again: bringing back one of 50,000 points 50,000 times takes about 45 s and 14 MB.
 
@@ -119,6 +127,9 @@ is worked out again: bringing back one of 50,000 points 50,000 times takes about
 The next three sections say what's proved. The proofs start from a lesson that has been read, and stop
 at the points on the pupil's board. Reading the lesson's text, choosing what to list or draw from that
 board, and the command line are only tested. The proofs also suppose that memory doesn't run out.
+
+One thing is proved of the command line: nothing is written until the check for a file that begins like
+a lesson has passed it. That the check knows a lesson when it sees one is only tested.
 
 ## How sure undo is
 **Proved,** in src/teacher.stet:
@@ -181,12 +192,13 @@ the listing or the pictures.
 - A pupil who isn't catching up has just the strokes that have been sent and not erased. That relies on
   two things that are only tested: each stroke and erasure gets a message, and each miss is noticed.
 - No message, true or not, brings back a stroke that the pupil has heard is erased.
+- A point of the teacher's own is never taken to contradict an earlier point, or its stroke's size.
 - A message with one changed byte, other than its size, is refused.
 - No recording can crash or hang the building of a board.
 
 **Where these proofs stop:** they suppose that each message which passes its check belongs to this
 stream. One from another lesson's stream passes too, if it's in the same slots, as when a recording
-is made over an old one. That can give a wrong board with no warning: see bug 1 in REVIEWS.md.
+is made over an old one. Refusing such a mix is only tested.
 
 **Only tested,** mostly against an independent model, on generated lessons with outages, zeros, noise,
 stuck and misplaced bytes, single changed bytes and cuts:
@@ -196,7 +208,11 @@ stuck and misplaced bytes, single changed bytes and cuts:
 - That an event takes at most 8 bytes more, that rough shapes are those of a plain stream, that rounds
   get their share and leave nothing out, and that polish goes furthest first.
 - That a sound point is shown, that "Catching up" only follows a miss and ends after one whole round,
-  and that the closing copy gives exactly the teacher's board.
+  and that the closing copy gives exactly the teacher's board, from the printed "exact by" on.
+- That a rough shape shows as soon as its parts cover it.
+- That a single stream is never refused as mixed, and that messages which contradict each other are.
+  Made-up messages about up to four small strokes are held to a model that tries every board. With
+  one generated stream laid over another, the closing copy gives today's board or a refusal.
 - Telling the two kinds of stream apart, `--miss`, which lessons `--lesson` refuses, and all that's
   listed or drawn from the pupil's board.
 
