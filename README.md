@@ -119,7 +119,7 @@ someone has chosen so as to spell a message.
 
 A lesson of 4 million points encodes in about 4 s and 100 MB. A single huge stroke of an awkward shape
 takes quadratic time: about 8 s for a widening zigzag of 50,000 points. As a sturdy stream, that
-lesson takes about 4 s and 200 MB. Showing a recording of 100 MB takes about 2 s, or 8 s if it's
+lesson takes about 4 s and 200 MB. Showing a recording of 100 MB takes two or three seconds, or 8 s if it's
 nearly all noise. A stroke that an undo brings back shares its points in memory, but its rough shape
 is worked out again: bringing back one of 50,000 points 50,000 times takes about 45 s and 14 MB.
 
@@ -192,7 +192,7 @@ the listing or the pictures.
 - A pupil who isn't catching up has just the strokes that have been sent and not erased. That relies on
   two things that are only tested: each stroke and erasure gets a message, and each miss is noticed.
 - No message, true or not, brings back a stroke that the pupil has heard is erased.
-- A point of the teacher's own is never taken to contradict an earlier point, or its stroke's size.
+- A finer point is never taken to contradict its own stroke's earlier points, or its size.
 - A message with one changed byte, other than its size, is refused.
 - No recording can crash or hang the building of a board.
 
