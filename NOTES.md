@@ -1,14 +1,5 @@
 # Notes
 
-## Open questions about the spec
-- **Which allowance times a `--miss`, if the recording has two?** It takes one to tell which messages
-  are heard. The program takes the one by which the first tally and the first end that are heard both
-  give that allowance, and refuses the recording as mixed if two pass. Rule 13 goes by that timing. So
-  if yesterday's header and end are heard, and by their allowance the `--miss` covers all of today's
-  stream, yesterday's board is shown. That can't be told from an old stream left in today's outage.
-- **Does rule 13 hold with `--lesson`?** An old message that no other contradicts may still contradict
-  today's lesson. That's reported as the wrong lesson, since calling it a mix would break rule 14.
-
 ## Rules that must always hold
 1. My link is never asked to carry more than its allowance in any one second.
 2. On a sound link, I get every stroke and erasure in the teacher's order, never before the teacher
@@ -37,7 +28,9 @@ With either stream:
 With a sturdy stream that's recorded over an older one:
 
 13. If I hear everything from the printed "exact by" on, and no older stream's end before that, I end
-    with exactly the teacher's board, or I'm told that the recording mixes two streams.
+    with exactly the teacher's board, or I'm told that the recording mixes two streams. With `--miss`,
+    what I hear goes by the allowance that the program times it by, which can be the older stream's.
+    With `--lesson`, a message that contradicts only the lesson has me told that the lesson is wrong.
 14. A recording of a single stream is never refused as mixed, whichever of its messages I miss.
 
 ## Other rules that a user would notice

@@ -66,6 +66,13 @@ whatever the moment, with or without `--lesson`. Messages in a `--miss`, or afte
 heard, don't count. But old messages that nothing contradicts can pass, and give a wrong board with no
 warning.
 
+If a recording has two allowances, a `--miss` is timed by the one for which the first tally and the
+first end that are heard both give that allowance. If that's true of two, the recording is refused as
+mixed. So if yesterday's header and end are heard, and by their allowance the `--miss` covers all of
+today's stream, yesterday's board is shown. That can't be told from an old stream left in an outage.
+
+An old message that contradicts only `--lesson` is reported as the wrong lesson, and not as a mix.
+
 ### What it costs, and how long a latecomer waits
 These are measured on examples/pythagoras.lesson, which is 18 s of handwriting, at 20 bytes a second.
 The wait is from joining until "Catching up" goes, for 60 joining times spread evenly up to "exact by".
