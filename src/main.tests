@@ -1,8 +1,10 @@
 // These tests run the real main on a simulated machine.
 import codec
+import file_details
 import sha256 { sha256 }
 import server/scenarios {
-  CommandResult, check_all_or_nothing, read_file, read_file_bytes, run_command, write_file,
+  CommandResult, check_all_or_nothing, main_host, read_file, read_file_bytes, run_command,
+  write_file,
 }
 
 const sample = """
@@ -133,6 +135,43 @@ test "encode replaces a file unless its first line is a stroke, whatever is arou
   })
 }
 
+// Only the check for the same lesson can save it, since it doesn't begin with a stroke.
+test "encode doesn't write over its own lesson, even if that's only comments" with scenarios {
+  with_tool(() => {
+    plan = "# Start with triangles\n"
+    write_file("plan", plan)
+    expect run_command("encode {each("plan", "-")} -a 10 -o plan", input: plan)
+      == failure(2, "--out is the lesson itself")
+    expect read_file("plan") == plan
+  })
+}
+
+test "an --out that can't be read is refused, and left as it was" with scenarios {
+  with_tool(() => {
+    // A file of the lesson's own size is read sooner, to see if it's a copy.
+    (contents, message) = each(
+      ("an old file", `can't tell if --out is a lesson: "out": access is denied`),
+      (sample.replace("erase 2", "erase 1")[..], `"out": access is denied`),
+    )
+    write_file("out", contents)
+    main_host().run_function(() => file_details.chmod("out", 0o200))
+    expect run_command("encode lesson -a 10{each("", " --repeat 50")} -o out")
+      == failure(2, message)
+    expect read_file("out") == contents
+  })
+}
+
+test "a stream that's too long is reported after the same lesson, and before another"
+    with scenarios {
+  with_tool(() => {
+    write_file("late", "1000000 stroke 0,0\n")
+    expect run_command("encode late -a 1000 --repeat 10 -o late")
+      == failure(2, "--out is the lesson itself")
+    expect run_command("encode late -a 1000 --repeat 10 -o lesson")
+      == failure(2, "the stream would be too long: over 100,000,000 bytes")
+  })
+}
+
 test "an empty file isn't taken for an empty lesson's own" with scenarios {
   with_tool(() => {
     write_file("out", "")
@@ -225,6 +264,60 @@ test "each view has the same caption for a moment, with the lesson and without" 
     listed = run_command("list stream {options}").stdout
     picture = run_command("{each("draw", "svg")} stream {options}").stdout
     for line in listed.lines() { expect line.starts_with("stroke ") or picture.contains(line) }
+  })
+}
+
+test "a lesson goes through every command, and its own file is left alone" with scenarios {
+  with_tool(() => {
+    tuesday = "# Tuesday\r\n0 stroke 0,0 100,2 200,0 300,9 400,0\r\n0 stroke 0,40 0,160 240,160\r\n"
+      + "12 erase 1\r\n20 undo\r\n"
+    write_file("lesson", tuesday)
+    write_file("other", tuesday.replace("240,160", "240,161"))
+    write_file("stream", "an old file\n")
+    sent = run_command("encode lesson -a 2 -o stream")
+    expect sent.exit_code == 0 and sent.stdout == "" and sent.stderr.contains("exact")
+
+    corner = "stroke 2 (3/3 points, error 0.00): 0,40 0,160 240,160"
+    expect run_command("list stream --at 11.999") == printed([
+      "At 11.999 s, after 21 bytes: 2 strokes, 5/8 points, error at least 0.00",
+      "stroke 1 (2/5 points, error at least 0.00): 0,0 400,0",
+      corner,
+    ])
+    expect run_command("list stream --lesson lesson") == printed([
+      "At the end, after 42 bytes: 2 strokes, 8/8 points, error 0.00",
+      corner,
+      "stroke 3 (5/5 points, error 0.00): 0,0 100,2 200,0 300,9 400,0",
+    ])
+
+    caption = "At 15.000 s, after 23 bytes: 1 stroke, 3/3 points, error 0.00"
+    expect run_command("draw stream --at 15 --width 10") == printed(["⡄", "⡇", "⠉⠉⠉⠉⠉⠉", caption])
+    expect run_command("svg stream --at 15") == printed([
+      `<svg xmlns="http://www.w3.org/2000/svg" width="960" height="486" viewBox="-30 -30 960 486">`,
+      `<rect x="-30" y="-30" width="960" height="486" fill="white"/>`,
+      `<g fill="none" stroke="#1b3a6b" stroke-width="3" stroke-linecap="round" stroke-linejoin="round">`,
+      "<path d='M0.0,90.0 L0.0,90.0 0.0,360.0 540.0,360.0'/>",
+      "</g>",
+      `<g font-family="sans-serif" font-size="15" fill="#555">`,
+      "<text y='404'>{caption}</text>",
+      "</g>",
+      "</svg>",
+    ])
+
+    expect run_command("list stream --at 1 --lesson other")
+      == failure(1, "the stream wasn't made from that lesson")
+    expect run_command("encode lesson -a 2 -o ./lesson") == failure(2, "--out is the lesson itself")
+    expect read_file("lesson") == tuesday
+  })
+}
+
+test "a stream that stops part way through a refinement is shown without it" with scenarios {
+  with_tool(() => {
+    shown = printed([
+      "At the end, after 8 bytes: 1 stroke, 2/3 points, error at least 0.00",
+      "stroke 1 (2/3 points, error at least 0.00): 0,0 2,0",
+    ])
+    expect run_command("list -", input: concat(["WB1", [10, 5, 36, 1, 52, 3, 1]]))
+      == CommandResult { ..failure(1, "the stream is cut short"), stdout: shown.stdout }
   })
 }
 
