@@ -33,6 +33,9 @@ pub type Lesson {
       and points.value == board_after(@events)[id].points
   }
 
+// A stream can't have been made from the lesson that it's shown with.
+pub data WrongLesson {}
+
 // A stroke on the teacher's board.
 pub spec data Drawing { points: Points, is_erased: Bool }
 

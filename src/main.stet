@@ -5,16 +5,17 @@ import system
 import ./board { BoardError }
 import ./braille { Columns }
 import ./encoder
-import ./lesson { Lesson, Seconds }
+import ./lesson { Lesson, Seconds, WrongLesson }
 import ./link { Allowance }
 import ./listing
 import ./message { ReadError }
 import ./receiver { StreamError }
 import ./sturdy/broadcast { Percent }
+import ./sturdy/mix { Mixed }
 import ./sturdy/outages { Outages }
 import ./sturdy/transmitter
 import ./svg
-import ./view { Mixed, NotSturdy, View, WrongLesson }
+import ./view { NotSturdy, View }
 
 // Sends a teacher's pen strokes over a very slow link: rough shapes first, and then refinements.
 type Command =

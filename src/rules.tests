@@ -8,11 +8,11 @@ import ./classroom {
 }
 import ./encoder
 import ./geometry { Offset, Point }
-import ./lesson { Lesson }
+import ./lesson { Lesson, WrongLesson }
 import ./link { Allowance }
 import ./message { Message }
 import ./model { Walk }
-import ./view { Lag, VisibleStroke, WrongLesson }
+import ./view { Lag, VisibleStroke }
 
 // ## The next refinement
 

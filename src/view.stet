@@ -1,7 +1,7 @@
 // What a pupil sees at one moment, and how far that is from what the teacher drew.
 import ./board { Stroke }
 import ./geometry { Bounds, Distance, Mark, Point, Points }
-import ./lesson { Lesson, Seconds, StrokeId }
+import ./lesson { Lesson, Seconds, StrokeId, WrongLesson }
 import ./link
 import ./playback { Playback }
 import ./sturdy/hearing
@@ -35,11 +35,6 @@ pub data VisibleStroke {
 
 // What the teacher has done, and the pupil hasn't seen yet.
 pub data Lag { strokes: Int, erasures: Int }
-
-pub data WrongLesson {}
-
-// The messages that the pupil hears can't all be from one stream.
-pub data Mixed {}
 
 // Only a sturdy stream can be shown with some of it missed.
 pub data NotSturdy {}

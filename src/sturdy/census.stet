@@ -17,7 +17,7 @@ pub type Census {
   standing: SortedMap<StrokeId, Erasure> = SortedMap.new(),
   unmatched: SortedSet<Erasure> = SortedSet.new(),
 }
-  claim @standing.is_valid()
+  claim @standing.is_valid() and @drawn >= 0
 
 pub fn Census.new() -> Census { Census {} }
 

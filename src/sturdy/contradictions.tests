@@ -3,9 +3,10 @@
 import random
 import ../geometry { Mark, Point }
 import ../lesson
-import ../view { Mixed }
+import ../view
 import ./fact { Fact, Shape, Tally }
 import ./frame
+import ./mix { Mixed }
 
 // ## The model
 

@@ -1,13 +1,13 @@
 // Plays a sturdy stream's recording, to find what a pupil has by a moment, and by its end.
 import sorted
-import ../lesson { Lesson, Seconds }
+import ../lesson { Lesson, Seconds, WrongLesson }
 import ../link { Allowance }
 import ../message { ReadError }
-import ../view { Mixed, WrongLesson }
-import ./census { Census }
+import ./fact { Fact }
+import ./mix { MixDetector }
 import ./outages { Outages }
 import ./pupil { Pupil }
-import ./recording { Recording }
+import ./recording { Recording, Span }
 import ./timing
 import ./witness { Witness }
 
@@ -25,40 +25,24 @@ pub fn play(recording: Recording, moment: Seconds?, lesson: Lesson?, missed: Out
   claim never panics except [sorted.SortedMap.count_one_more]
   claim terminates
 
-  allowance = if missed is some(times) {
-    timing.allowance_for(recording, times)
-  } else {
-    recording.allowance
+  allowance = timing.allowance_for(recording, missed)
+  outages = missed_slots(missed, allowance)
+  var listener = Listener {
+    last_slot: slots_by(moment, allowance),
+    detector: MixDetector(allowance),
+    witness: if lesson is some(known) { Witness(known, allowance) } else { none },
   }
 
-  spans = if missed is some(times) { times.spans(needed(allowance)) } else { [] }
-  last_slot = if (moment, allowance) is (some(time), some(rate)) {
-    link.slots_ended_by(time, rate)
-  } else {
-    Int.max_value()
-  }
-
-  var witness: Witness? = if lesson is some(known) { Witness(known, allowance) } else { none }
-  var whole = Pupil(), now: Pupil? = none, census = Census(), fits_lesson = true
-  has_ended = recording.listen(spans, (slots, news) => {
-    if now is none and slots > last_slot { now = whole }
-    told = news else {
-      whole.miss()
-      if edit witness is some(teacher) { teacher.miss() }
-      return
-    }
-
-    if told is :tally(tally) | :end(tally) and tally.allowance != allowance { fail Mixed {} }
-    if whole.contradicts(told) or not census.accepts(told) { fail Mixed {} }
-
-    whole.hear(told)
-    if fits_lesson and edit witness is some(teacher) { fits_lesson = teacher.accepts(told, slots) }
+  has_ended = recording.listen(outages, (slots, news) => {
+    listener.advance_to(slots)
+    if news is some(told) { listener.hear(told, slots) } else { listener.miss() }
   })
 
-  // A mix comes before any other complaint, since it can make the right lesson look wrong.
-  if not census.adds_up() { fail Mixed {} }
-  if moment is not none { _ = needed(allowance) }
-  if not fits_lesson { fail WrongLesson {} }
+  // A mix comes before the other complaints, since it can make the right lesson look wrong.
+  Listener { last_slot, now, whole, detector, witness } = take listener
+  detector.finish()
+  if moment is not none and allowance is none { fail no_allowance }
+  if witness is some(teacher) and teacher.is_contradicted { fail WrongLesson {} }
 
   Hearing {
     now: now else whole,
@@ -68,6 +52,46 @@ pub fn play(recording: Recording, moment: Seconds?, lesson: Lesson?, missed: Out
   }
 }
 
-// The end gives the allowance, so a recording that lacks it is cut short, like a plain stream that
-// stops in its header.
-fn needed(allowance: Allowance?) -> Allowance { allowance else fail ReadError.cut_short }
+// ## From times to slots
+
+// Times can't be turned into slots without the allowance. The end gives it, so a recording that
+// lacks it is cut short, like a plain stream that stops in its header.
+const no_allowance = ReadError.cut_short
+
+fn missed_slots(missed: Outages?, allowance: Allowance?) -> List<Span> {
+  times = missed else return []
+  times.spans(allowance else fail no_allowance)
+}
+
+// Returns how many slots have ended by a moment. With no moment or no allowance, they all have.
+fn slots_by(moment: Seconds?, allowance: Allowance?) -> Int {
+  (some(time), some(rate)) = (moment, allowance) else return Int.max_value()
+  link.slots_ended_by(time, rate)
+}
+
+// ## Following the recording
+
+// Passes each fact and each miss on to the pupil, and to the checks that go alongside.
+type Listener {
+  last_slot: Int,      // How many slots have ended by the moment that's asked about.
+  now: Pupil? = none,  // The pupil at that moment, once it has gone by.
+  whole: Pupil = Pupil(),
+  detector: MixDetector,
+  witness: Witness?,
+}
+
+// Keeps the board as it is, if the next news comes after the moment.
+fn Listener.advance_to(edit self, slots: Int) {
+  if @now is none and slots > @last_slot { @now = @whole }
+}
+
+fn Listener.miss(edit self) {
+  @whole.miss()
+  if edit @witness is some(teacher) { teacher.miss() }
+}
+
+fn Listener.hear(edit self, told: Fact, slots: Int) {
+  @detector.check(told, @whole)
+  @whole.hear(told)
+  if edit @witness is some(teacher) { teacher.hear(told, slots) }
+}

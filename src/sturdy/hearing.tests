@@ -11,11 +11,12 @@ import ../listing
 import ../model { Walk }
 import ../outline
 import ../svg
-import ../view { Lag, Mixed, View, VisibleStroke }
+import ../view { Lag, View, VisibleStroke }
 import ./broadcast { Percent }
 import ./contradictions { could_be_one_stream }
 import ./fact { Fact, Shape, Tally }
 import ./frame
+import ./mix { Mixed }
 import ./outages { Outage }
 import ./watch { Run, Told, watch }
 

@@ -1,12 +1,13 @@
 // Finds the allowance that a `--miss` is timed by. Only a tally that's heard should give it, but it
 // takes an allowance to tell which are heard. So if the recording has several, each is tried.
 import ../link { Allowance }
-import ../view { Mixed }
+import ./mix { Mixed }
 import ./outages { Outages }
 import ./recording { Recording, Span, Statement }
 
 // Fails if the recording is mixed by the link's own allowance, or if two could be the link's.
-pub fn allowance_for(recording: Recording, missed: Outages) -> Allowance? {
+pub fn allowance_for(recording: Recording, outages: Outages?) -> Allowance? {
+  missed = outages else return recording.allowance
   if not recording.may_have_two_allowances() { return recording.allowance }
 
   statements = recording.statements()

@@ -17,6 +17,8 @@ pub type Witness {
   drawn: Size = 0,
   surviving: SortedSet<StrokeId> = SortedSet.new(),
   is_in_step: Bool = true,  // Just those have been sent, and the next will be heard.
+
+  pub readonly is_contradicted: Bool = false,  // Some fact has shown that it's the wrong lesson.
 }
   claim @drawn + @ahead.count(event => event.action is :draw(_)) == @strokes.size
 
@@ -26,8 +28,12 @@ pub fn Witness.new(lesson: Lesson, allowance: Allowance?) -> Witness {
 
 pub fn Witness.miss(edit self) { @is_in_step = false }
 
+pub fn Witness.hear(edit self, told: Fact, slots: Int) {
+  if not @is_contradicted and not @accepts(told, slots) { @is_contradicted = true }
+}
+
 // Returns false if the lesson can't have led to a fact by the time that `slots` had ended.
-pub fn Witness.accepts(edit self, told: Fact, slots: Int) -> Bool {
+fn Witness.accepts(edit self, told: Fact, slots: Int) -> Bool {
   var taken = 0
   while @is_behind(told) {
     decreases @ahead.size

@@ -15,15 +15,10 @@ fn fits(heard: [Fact?], slots: Int = 90) -> Bool {
   known = lesson.parse(text)
   var witness = Witness(known, 10)
   for news in heard {
-    told = news else {
-      witness.miss()
-      continue
-    }
-
-    if not witness.accepts(told, slots) { return false }
+    if news is some(told) { witness.hear(told, slots) } else { witness.miss() }
   }
 
-  true
+  not witness.is_contradicted
 }
 
 test "with nothing missed, every event has to come, in its order" {
