@@ -58,22 +58,33 @@ pub fn Fact.strokes_drawn(self) -> Int {
   }
 }
 
+pub fn Fact.stated_tally(self) -> Tally? {
+  if self is :tally(tally) | :end(tally) { tally } else { none }
+}
+
+// A kind's number in the format is its position here.
+type Kind = idle | tally | end | gone | whole_shape | shape_part | one_point | several_points
+
+const kind_count = Kind.all.size
+
+fn kind_of(head: Size) -> Kind { Kind.all[head % kind_count] }
+
 // ## Writing
 
 pub fn put(edit out: List<u8>, fact: Fact) {
   match fact {
-    :idle => put_head(edit out, 0, 0)
-    :tally(tally) => put_tally(edit out, 1, tally)
-    :end(tally) => put_tally(edit out, 2, tally)
+    :idle => put_head(edit out, :idle, 0)
+    :tally(tally) => put_tally(edit out, :tally, tally)
+    :end(tally) => put_tally(edit out, :end, tally)
     :gone(first, last) => {
-      put_head(edit out, 3, first)
+      put_head(edit out, :gone, first)
       put_size(edit out, Size.of(last - first) else panic("a run has a stroke"))
     }
     :shape(id, shape) => {
       if shape.earlier == 0 and shape.is_last {
-        put_head(edit out, 4, id)
+        put_head(edit out, :whole_shape, id)
       } else {
-        put_head(edit out, 5, id)
+        put_head(edit out, :shape_part, id)
         leb128.put(edit out, u64(2 * shape.earlier + Int(shape.is_last)))
         put_size(edit out, shape.marks[0].index)
       }
@@ -81,7 +92,7 @@ pub fn put(edit out: List<u8>, fact: Fact) {
       put_trail(edit out, shape.marks)
     }
     :points(id, marks) => {
-      put_head(edit out, if marks.size == 1 { 6 } else { 7 }, id)
+      put_head(edit out, if marks.size == 1 { :one_point } else { :several_points }, id)
       put_size(edit out, marks[0].index)
       if marks.size == 1 {
         put_offset(edit out, geometry.offset(geometry.origin, marks[0].point))
@@ -92,11 +103,13 @@ pub fn put(edit out: List<u8>, fact: Fact) {
   }
 }
 
-fn put_head(edit out: List<u8>, kind: u8, n: Size) { leb128.put(edit out, 8 * u64(n) + kind) }
+fn put_head(edit out: List<u8>, kind: Kind, n: Size) {
+  leb128.put(edit out, u64(kind_count * n + Int(kind)))
+}
 
 fn put_size(edit out: List<u8>, n: Size) { leb128.put(edit out, u64(n)) }
 
-fn put_tally(edit out: List<u8>, kind: u8, tally: Tally) {
+fn put_tally(edit out: List<u8>, kind: Kind, tally: Tally) {
   put_head(edit out, kind, tally.drawn)
   put_size(edit out, tally.surviving)
   put_size(edit out, tally.allowance)
@@ -121,30 +134,25 @@ pub fn read(bytes: [u8]) -> Fact? {
   if input.is_at_end() { fact } else { none }
 }
 
-// A tally or an end is three numbers, of at most ten bytes each.
-pub fn may_be_tally(first_byte: u8, size: Int) -> Bool {
-  3 <= size <= 30 and first_byte % 8 is 1 | 2
-}
-
 fn read_from(edit input: Cursor) -> Fact? {
   head = read_size(edit input)
-  n = head / 8
-  match head % 8 {
-    0 => if n == 0 { :idle } else { none }
-    1 => :tally(try read_tally(edit input, n))
-    2 => :end(try read_tally(edit input, n))
-    3 => :gone(n, try StrokeId.of(n + read_size(edit input)))
-    4 => :shape(n, try read_shape(edit input, 0, 0, true))
-    5 => {
+  n = head / kind_count
+  match kind_of(head) {
+    :idle => if n == 0 { :idle } else { none }
+    :tally => :tally(try read_tally(edit input, n))
+    :end => :end(try read_tally(edit input, n))
+    :gone => :gone(n, try StrokeId.of(n + read_size(edit input)))
+    :whole_shape => :shape(n, try read_shape(edit input, 0, 0, true))
+    :shape_part => {
       place = read_size(edit input)
       index = read_size(edit input)
       :shape(n, try read_shape(edit input, index, place / 2, place % 2 == 1))
     }
-    6 => {
+    :one_point => {
       index = read_size(edit input)
       :points(n, [Mark { index, point: try read_point(edit input, geometry.origin) }])
     }
-    else => {
+    :several_points => {
       index = read_size(edit input)
       :points(n, try read_trail(edit input, index))
     }
@@ -154,6 +162,15 @@ fn read_from(edit input: Cursor) -> Fact? {
 fn read_tally(edit input: Cursor, drawn: Size) -> Tally? {
   surviving = read_size(edit input)
   Tally { drawn, surviving, allowance: try Allowance.of(read_size(edit input)) }
+}
+
+// The head, and the two that `read_tally` reads.
+const numbers_in_tally = 3
+
+// Returns false if a fact of that size, which begins with that byte, can't be a tally or an end.
+pub fn may_be_tally(first_byte: u8, size: Int) -> Bool {
+  numbers_in_tally <= size <= numbers_in_tally * leb128.max_size
+    and kind_of(first_byte) is :tally | :end
 }
 
 fn read_shape(edit input: Cursor, first_index: Size, earlier: Size, is_last: Bool) -> Shape? {

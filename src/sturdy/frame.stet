@@ -7,7 +7,7 @@
 must only panic explicitly
 
 import crc
-import ./fact { Fact }
+import ./fact { Fact, Tally }
 
 const check_size = 4
 pub const min_size = 1 + 1 + check_size
@@ -43,9 +43,12 @@ pub fn read(stream: [u8], slot: Size) -> Frame? {
   Frame { fact: try fact.read(stream[slot + 1..check_at]), size }
 }
 
-// Returns false if the first two bytes show that no tally or end starts in that slot.
-pub fn may_be_tally(stream: [u8], slot: Size) -> Bool {
-  slot + 1 < stream.size and fact.may_be_tally(stream[slot + 1], Int(stream[slot]) - 1 - check_size)
+// Returns the tally of a sound tally or end that starts in that slot. It's much quicker than
+// `read`, since two bytes rule out most slots.
+pub inline fn tally_at(stream: [u8], slot: Size) -> Tally? {
+  if slot + 1 >= stream.size { return none }
+  if not fact.may_be_tally(stream[slot + 1], Int(stream[slot]) - 1 - check_size) { return none }
+  (try read(stream, slot)).fact.stated_tally()
 }
 
 // Changing any one byte of a sound frame, after its size, makes it unsound.

@@ -1,5 +1,6 @@
 import random
 import ../geometry { Mark, Point }
+import ../link { Allowance }
 import ../message { Step }
 import ./fact { Marks, Shape, Tally }
 
@@ -90,4 +91,16 @@ test "an event takes at most 8 bytes more than in a plain stream, for 10,000 str
 
   plain = message.encode(:stroke(geometry.offset(geometry.origin, marks[0].point), steps))
   expect stream_of([:shape(id, Shape { marks })]).size <= plain.size + 8
+}
+
+test "the quick look for a tally finds each tally and end, and no other fact" (
+  drawn: u32,
+  surviving: Size,
+  allowance: Allowance,
+) {
+  tally = Tally { drawn, surviving, allowance }
+  for told in [Fact.tally(tally), :end(tally)] { expect tally_at(stream_of([told]), 0) == tally }
+  for told in samples() {
+    expect (tally_at(stream_of([told]), 0) is none) == (told is not :tally(_))
+  }
 }

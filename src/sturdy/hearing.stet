@@ -90,7 +90,8 @@ fn Listener.miss(edit self) {
   if edit @witness is some(teacher) { teacher.miss() }
 }
 
-fn Listener.hear(edit self, told: Fact, slots: Int) {
+// This and the detector's check are inline, since a recording can have ten million messages.
+inline fn Listener.hear(edit self, told: Fact, slots: Int) {
   @detector.check(told, @whole)
   @whole.hear(told)
   if edit @witness is some(teacher) { teacher.hear(told, slots) }

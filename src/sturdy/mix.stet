@@ -13,8 +13,8 @@ pub fn MixDetector.new(allowance: Allowance?) -> MixDetector { MixDetector { all
 
 // Fails if a fact contradicts those before it, about the allowance, a stroke's points or size, or
 // which strokes have been drawn and erased. `pupil` has heard just those earlier facts.
-pub fn MixDetector.check(edit self, told: Fact, pupil: Pupil) {
-  if told is :tally(tally) | :end(tally) and tally.allowance != @allowance { fail Mixed {} }
+pub inline fn MixDetector.check(edit self, told: Fact, pupil: Pupil) {
+  if told.stated_tally() is some(tally) and tally.allowance != @allowance { fail Mixed {} }
   if pupil.contradicts(told) or not @census.accepts(told) { fail Mixed {} }
 }
 

@@ -22,44 +22,30 @@ pub fn open(bytes: [u8]) -> Recording? {
   claim never panics
   claim terminates
 
-  var found = try next_frame(bytes, 0)
-  loop {
-    decreases bytes.size - found.0
-
-    (start, frame) = found
-    if frame.fact is :tally(tally) | :end(tally) {
-      return Recording { bytes, allowance: tally.allowance }
-    }
-
-    found = next_frame(bytes, start + frame.size) else return Recording { bytes, allowance: none }
-  }
-}
-
-// This is much quicker than `statements`, since it checks no other kind of message.
-pub fn Recording.may_have_two_allowances(self) -> Bool {
-  for slot in 0..@bytes.size {
-    if frame.may_be_tally(@bytes, slot)
-        and frame.read(@bytes, slot)?.fact is some(:tally(tally) | :end(tally))
-        and tally.allowance != @allowance {
-      return true
-    }
-  }
-
-  false
+  (first_sound, _) = try next_frame(bytes, 0)
+  Recording { bytes, allowance: next_statement(bytes, first_sound)?.allowance }
 }
 
 // Returns them all, in order, even those after an end.
 pub fn Recording.statements(self) -> List<Statement> {
   var found = List<Statement>(), slot: Size = 0
-  while next_frame(@bytes, slot) is some((start, frame)) {
-    slot = start + frame.size
-    if frame.fact is :tally(tally) | :end(tally) {
-      slots = Span { start, end: slot }
-      found.push(Statement { slots, allowance: tally.allowance, is_end: frame.fact is :end(_) })
-    }
+  while next_statement(@bytes, slot) is some(stated) {
+    slot = stated.slots.end
+    found.push(stated)
   }
 
   found
+}
+
+// Returns false only if all the statements give one allowance. It's just a shortcut: going through
+// them checks every frame on the way, which would double the time that a noisy recording takes. It
+// can't take their place, since it also finds a tally that's spelled inside another message.
+pub fn Recording.may_have_two_allowances(self) -> Bool {
+  for slot in 0..@bytes.size {
+    if frame.tally_at(@bytes, slot) is some(tally) and tally.allowance != @allowance { return true }
+  }
+
+  false
 }
 
 // Passes on each fact that's heard, and none wherever something is missed, in order. Each comes
@@ -83,6 +69,22 @@ pub fn Recording.listen<E>(self, outages: [Span], hear: fn(Int, Fact?) fails E) 
 
   hear(slot + 1, none)
   false
+}
+
+// Returns the first tally or end from a slot on.
+fn next_statement(bytes: [u8], from: Size) -> Statement? {
+  claim if result is some(stated) { from < stated.slots.end <= bytes.size }
+
+  var slot = from
+  while next_frame(bytes, slot) is some((start, frame)) {
+    slot = start + frame.size
+    if frame.fact.stated_tally() is some(tally) {
+      slots = Span { start, end: slot }
+      return Statement { slots, allowance: tally.allowance, is_end: frame.fact is :end(_) }
+    }
+  }
+
+  none
 }
 
 // Returns the first sound frame from a slot on, and where it starts.
