@@ -25,7 +25,10 @@ test chosen {
   "500 500. 100 100.", "0-2"       => "100"
   "50 50 100 100.", "0-2"          => "100"
   "50 50 50. 100 100.", "0-2"      => "50"
+
+  // No end is heard. Then an allowance that hears its own start is preferred to the first.
   "50 100 100.", "0-99"            => "50"
+  "50 100 100", "0-1"              => "100"
 
   // By 500 the rest is missed, but by 100 both are heard.
   "500 100 100.", "0.1-1"          => "mixed"
