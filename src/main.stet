@@ -10,12 +10,13 @@ import ./link { Allowance }
 import ./listing
 import ./message { ReadError }
 import ./receiver { StreamError }
+import ./stream { NotSturdy }
 import ./sturdy/broadcast { Percent }
 import ./sturdy/mix { Mixed }
 import ./sturdy/outages { Outages }
 import ./sturdy/transmitter
 import ./svg
-import ./view { NotSturdy, View }
+import ./view { View }
 
 // Sends a teacher's pen strokes over a very slow link: rough shapes first, and then refinements.
 type Command =

@@ -1,9 +1,9 @@
 // What a pupil sees at one moment, and how far that is from what the teacher drew.
-import ./board { Stroke }
 import ./geometry { Bounds, Distance, Mark, Point, Points }
 import ./lesson { Lesson, Seconds, StrokeId, WrongLesson }
-import ./link
+import ./plain_witness
 import ./playback { Playback }
+import ./stream
 import ./sturdy/hearing
 import ./sturdy/outages { Outages }
 import ./sturdy/pupil { Pupil }
@@ -36,24 +36,12 @@ pub data VisibleStroke {
 // What the teacher has done, and the pupil hasn't seen yet.
 pub data Lag { strokes: Int, erasures: Int }
 
-// Only a sturdy stream can be shown with some of it missed.
-pub data NotSturdy {}
-
 // Errors are measured against `lesson`, or without one, against all that the stream ever delivers.
-pub fn at(stream: [u8], moment: Seconds?, lesson: Lesson?, missed: Outages? = none) -> View {
-  // A sturdy stream's first bytes may be anything, so only a whole plain stream is sure to be one.
-  whole = playback.play(stream, none) catch e {
-    if recording.open(stream) is some(sturdy) { return of_sturdy(sturdy, moment, lesson, missed) }
-    if missed is not none and stream.starts_with(link.magic) { fail NotSturdy {} }
-    fail e
+pub fn at(bytes: [u8], moment: Seconds?, lesson: Lesson?, missed: Outages? = none) -> View {
+  match stream.recognize(bytes, needs_sturdy: missed is not none) {
+    :plain(whole) => of_plain(bytes, whole, moment, lesson)
+    :sturdy(recording) => of_sturdy(recording, moment, lesson, missed)
   }
-
-  if whole.is_cut_short and recording.open(stream) is some(sturdy) {
-    return of_sturdy(sturdy, moment, lesson, missed)
-  }
-
-  if missed is not none { fail NotSturdy {} }
-  of_plain(stream, whole, moment, lesson)
 }
 
 // Returns the furthest that any point of `original` is from the line that stands in for it in
@@ -80,9 +68,9 @@ fn every_mark(points: Points) -> List<Mark> {
 
 // ## A plain stream
 
-fn of_plain(stream: [u8], whole: Playback, moment: Seconds?, lesson: Lesson?) -> View {
-  now = playback.play(stream, moment)
-  if lesson is some(known) and not could_tell(whole, known) { fail WrongLesson {} }
+fn of_plain(bytes: [u8], whole: Playback, moment: Seconds?, lesson: Lesson?) -> View {
+  now = playback.play(bytes, moment)
+  if lesson is some(known) and not plain_witness.could_tell(whole, known) { fail WrongLesson {} }
 
   originals = lesson?.strokes()
   var strokes = List<VisibleStroke>()
@@ -107,31 +95,6 @@ fn of_plain(stream: [u8], whole: Playback, moment: Seconds?, lesson: Lesson?) ->
     frame: geometry.bounds(whole.board.strokes.flat_map(stroke => stroke.points())),
     is_cut_short: whole.is_cut_short,
   }
-}
-
-// Returns true if the stream brings the lesson's strokes and erasures in their order, and none
-// before its time. One that's cut short only has to bring the first of them.
-fn could_tell(whole: Playback, lesson: Lesson) -> Bool {
-  if not whole.is_cut_short and whole.arrivals.size < lesson.events.size { return false }
-
-  for i, arrival in whole.arrivals {
-    event = lesson.events.get(i) else return false
-    is_same = match arrival.change {
-      :draw(id) => event.action is :draw(points) and is_drawn_from(whole.board.strokes[id], points)
-      :erase(id) => event.action == :erase(id)
-    }
-
-    if not is_same or arrival.slot < link.first_slot_from(event.time, whole.allowance) {
-      return false
-    }
-  }
-
-  true
-}
-
-fn is_drawn_from(stroke: Stroke, original: Points) -> Bool {
-  stroke.full_size == original.size
-    and stroke.marks().all(mark => mark.point == original[mark.index])
 }
 
 // The stream has to tell the lesson, so that what has arrived is the first of its events.
