@@ -49,7 +49,8 @@ pub fn Receiver.receive(edit self) -> Message {
     0 < old @input.rest.size - @input.rest.size <= @slot - old @slot
   }
 
-  // So is any message, unless it's an end that isn't last, or the slots can't be counted.
+  // Any message that a sender writes is accepted, and takes the slots that it took there, unless
+  // it's an end that isn't last, or the slots can't be counted.
   claim every sent: Message {
     if (old self).unread().starts_with(message_bytes(sent))
         and (sent is not :end or (old self).unread() == message_bytes(sent))

@@ -118,9 +118,9 @@ fn of_sturdy(sturdy: Recording, moment: Seconds?, lesson: Lesson?, missed: Outag
   originals = lesson?.strokes()
   var strokes = List<VisibleStroke>()
   for id, ink in heard.now.inks {
-    full_size = ink.full_size else continue
-    if ink.is_erased() { continue }
+    if not ink.is_shown() { continue }
 
+    full_size = ink.full_size()
     marks = ink.marks()
     original = originals.map(all => every_mark(all[id])) else heard.whole.inks[id].marks()
     strokes.push(VisibleStroke {

@@ -12,22 +12,25 @@ import ./truth
 pub type Ink {
   arrived: SortedMap<Size, Point> = SortedMap.new(),
   parts: Parts = Parts(),
-  pub readonly full_size: Size? = none,  // It's set once the parts cover its rough shape.
+  has_rough_shape: Bool = false,  // The parts came to cover it, before the stroke was erased.
 
   // If it's erased, so is every stroke from it up to this id. Each round tells of the same erased
   // strokes again, and this lets a whole run of them be passed over at once.
   erased_until: StrokeId? = none,
 }
   claim @arrived.is_valid()
+  claim not @has_rough_shape or @parts.full_size is not none
 
 pub fn Ink.is_erased(self) -> Bool { @erased_until is not none }
 
-pub fn Ink.is_shown(self) -> Bool { @full_size is not none and not @is_erased() }
+pub fn Ink.is_shown(self) -> Bool { @has_rough_shape and not @is_erased() }
+
+// Returns how many points the teacher's stroke has. The stroke has to have its rough shape.
+pub fn Ink.full_size(self) -> Size { @parts.full_size else panic("the last part gives the size") }
 
 // True if each point is the teacher's own, at its own index, and the size and any erasure are too.
 pub spec fn Ink.is_of(self, drawing: Drawing) -> Bool {
   (drawing.is_erased or not @is_erased())
-    and (@full_size is none or @full_size is some(size) and size == drawing.points.size)
     and (@parts.full_size is none or @parts.full_size == drawing.points.size)
     and every entry in @arrived.entries() {
       entry.key < drawing.points.size and drawing.points[entry.key] == entry.value
@@ -40,8 +43,8 @@ pub fn Ink.marks(self) -> List<Mark> {
     if @is_of(drawing) { truth.are_of(result, drawing.points) }
   }
 
-  size = @full_size else return []
-  @arrived.iter().less_than(size).map((index, point) => Mark { index, point })
+  if not @has_rough_shape { return [] }
+  @arrived.iter().less_than(@full_size()).map((index, point) => Mark { index, point })
 }
 
 // Returns true if a point is past the stroke's end, or isn't the one that was heard before.
@@ -64,7 +67,7 @@ fn Ink.contradicts_shape(self, shape: Shape) -> Bool {
 }
 
 fn Ink.add(edit self, marks: Marks) {
-  claim @full_size == old @full_size and @erased_until == old @erased_until
+  claim @has_rough_shape == old @has_rough_shape and @erased_until == old @erased_until
   claim identical(@parts, old @parts)
   claim every mark in marks { @arrived.has(mark.index) }
   claim every entry in @arrived.entries() {
@@ -243,8 +246,8 @@ fn Pupil.add_shape(edit self, id: StrokeId, shape: Shape) {
   edit ink = @inks[id]
   ink.add(shape.marks)
   is_covered = ink.parts.add(shape)
-  if not is_covered or ink.full_size is not none or ink.is_erased() { return }
+  if not is_covered or ink.has_rough_shape or ink.is_erased() { return }
 
-  ink.full_size = ink.parts.full_size
+  ink.has_rough_shape = true
   @shown_count += 1
 }
