@@ -1,6 +1,7 @@
 // A view in words and numbers.
 import ./geometry { Distance }
-import ./view { View, VisibleStroke }
+import ./measure { VisibleStroke }
+import ./view { View }
 
 // Returns the caption, and then a line for each stroke.
 pub fn list(view: View) -> Text {

@@ -10,9 +10,10 @@ import ./encoder
 import ./geometry { Offset, Point }
 import ./lesson { Lesson, WrongLesson }
 import ./link { Allowance }
+import ./measure { VisibleStroke }
 import ./message { Message }
 import ./model { Walk }
-import ./view { Lag, VisibleStroke }
+import ./view { Lag }
 
 // ## The next refinement
 

@@ -1,6 +1,7 @@
 // What a pupil sees at one moment, and how far that is from what the teacher drew.
-import ./geometry { Bounds, Distance, Mark, Point, Points }
-import ./lesson { Lesson, Seconds, StrokeId, WrongLesson }
+import ./geometry { Bounds }
+import ./lesson { Lesson, Seconds, WrongLesson }
+import ./measure { VisibleStroke }
 import ./plain_witness
 import ./playback { Playback }
 import ./stream
@@ -22,17 +23,6 @@ pub data View {
   is_catching_up: Bool = false,
 }
 
-pub data VisibleStroke {
-  id: StrokeId,
-  points: List<Point>,
-  full_size: Size,
-  error: Distance,
-
-  // Some of the teacher's points are unknown, so the true error may be larger. That happens without
-  // the lesson, if the stroke is erased or the stream is cut short before they arrive.
-  is_lower_bound: Bool,
-}
-
 // What the teacher has done, and the pupil hasn't seen yet.
 pub data Lag { strokes: Int, erasures: Int }
 
@@ -44,52 +34,15 @@ pub fn at(bytes: [u8], moment: Seconds?, lesson: Lesson?, missed: Outages? = non
   }
 }
 
-// Returns the furthest that any point of `original` is from the line that stands in for it in
-// `shown`. Both are in order of index, and have the same ends.
-fn error_of(shown: [Mark], original: [Mark]) -> Distance {
-  var error: Distance = 0, next = 0
-  for mark in original {
-    if mark.index == shown[next].index {
-      next += 1
-    } else {
-      error = max(
-        error,
-        geometry.distance_to_segment(mark.point, shown[next - 1].point, shown[next].point),
-      )
-    }
-  }
-
-  error
-}
-
-fn every_mark(points: Points) -> List<Mark> {
-  List.filled_by(points.size, index => Mark { index, point: points[index] })
-}
-
 // ## A plain stream
 
 fn of_plain(bytes: [u8], whole: Playback, moment: Seconds?, lesson: Lesson?) -> View {
   now = playback.play(bytes, moment)
   if lesson is some(known) and not plain_witness.could_tell(whole, known) { fail WrongLesson {} }
 
-  originals = lesson?.strokes()
-  var strokes = List<VisibleStroke>()
-  for id, stroke in now.board.strokes {
-    if stroke.is_erased { continue }
-
-    original = originals.map(all => every_mark(all[id])) else whole.board.strokes[id].marks()
-    strokes.push(VisibleStroke {
-      id,
-      points: stroke.points(),
-      full_size: stroke.full_size,
-      error: error_of(stroke.marks(), original),
-      is_lower_bound: original.size < stroke.full_size,
-    })
-  }
-
   View {
     moment,
-    strokes,
+    strokes: measure.visible_strokes(now.board.strokes, whole.board.strokes, lesson),
     bytes_received: now.bytes_received,
     lag: lesson.map(known => lag(known, now, moment)),
     frame: geometry.bounds(whole.board.strokes.flat_map(stroke => stroke.points())),
@@ -115,26 +68,9 @@ fn lag(lesson: Lesson, now: Playback, moment: Seconds?) -> Lag {
 
 fn of_sturdy(sturdy: Recording, moment: Seconds?, lesson: Lesson?, missed: Outages?) -> View {
   heard = hearing.play(sturdy, moment, lesson, missed)
-  originals = lesson?.strokes()
-  var strokes = List<VisibleStroke>()
-  for id, ink in heard.now.inks {
-    if not ink.is_shown() { continue }
-
-    full_size = ink.full_size()
-    marks = ink.marks()
-    original = originals.map(all => every_mark(all[id])) else heard.whole.inks[id].marks()
-    strokes.push(VisibleStroke {
-      id,
-      points: marks.map(mark => mark.point),
-      full_size,
-      error: error_of(marks, original),
-      is_lower_bound: original.size < full_size,
-    })
-  }
-
   View {
     moment,
-    strokes,
+    strokes: measure.visible_strokes(heard.now.inks, heard.whole.inks, lesson),
     bytes_received: heard.bytes_received,
     lag: lesson.map(known => difference(known, heard.now, moment)),
     frame: geometry.bounds(heard.whole.inks.flat_map(ink => ink.marks().map(mark => mark.point))),

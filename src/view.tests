@@ -1,5 +1,6 @@
 import ./braille
 import ./encoder
+import ./geometry { Point }
 import ./listing
 import ./svg
 

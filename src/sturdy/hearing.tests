@@ -8,10 +8,11 @@ import ../classroom {
 }
 import ../geometry { Distance, Mark }
 import ../listing
+import ../measure { VisibleStroke }
 import ../model { Walk }
 import ../outline
 import ../svg
-import ../view { Lag, View, VisibleStroke }
+import ../view { Lag, View }
 import ./broadcast { Percent }
 import ./contradictions { could_be_one_stream }
 import ./fact { Fact, Shape, Tally }
