@@ -8,12 +8,13 @@ import ./classroom {
 }
 import ./encoder
 import ./geometry { Offset, Point }
+import ./lag { Lag }
 import ./lesson { Lesson, WrongLesson }
 import ./link { Allowance }
 import ./measure { VisibleStroke }
 import ./message { Message }
 import ./model { Walk }
-import ./view { Lag }
+import ./view
 
 // ## The next refinement
 

@@ -1,12 +1,13 @@
 import random
 import ./encoder
 import ./geometry { Point }
+import ./lag { Lag }
 import ./lesson { Event, InvalidLine }
+import ./link
 import ./model { Walk }
 import ./sturdy/broadcast
 import ./sturdy/outages { Outage, Outages }
-import ./view { Lag, View }
-import ./link
+import ./view { View }
 
 // The lines follow three dots, which are drawn by 3 s.
 fn events_of(lines: [Str]) -> List<Event> {

@@ -1,5 +1,6 @@
 // What a pupil sees at one moment, and how far that is from what the teacher drew.
 import ./geometry { Bounds }
+import ./lag { Lag }
 import ./lesson { Lesson, Seconds, WrongLesson }
 import ./measure { VisibleStroke }
 import ./plain_witness
@@ -7,7 +8,6 @@ import ./playback { Playback }
 import ./stream
 import ./sturdy/hearing
 import ./sturdy/outages { Outages }
-import ./sturdy/pupil { Pupil }
 import ./sturdy/recording { Recording }
 
 pub data View {
@@ -23,9 +23,6 @@ pub data View {
   is_catching_up: Bool = false,
 }
 
-// What the teacher has done, and the pupil hasn't seen yet.
-pub data Lag { strokes: Int, erasures: Int }
-
 // Errors are measured against `lesson`, or without one, against all that the stream ever delivers.
 pub fn at(bytes: [u8], moment: Seconds?, lesson: Lesson?, missed: Outages? = none) -> View {
   match stream.recognize(bytes, needs_sturdy: missed is not none) {
@@ -33,8 +30,6 @@ pub fn at(bytes: [u8], moment: Seconds?, lesson: Lesson?, missed: Outages? = non
     :sturdy(recording) => of_sturdy(recording, moment, lesson, missed)
   }
 }
-
-// ## A plain stream
 
 fn of_plain(bytes: [u8], whole: Playback, moment: Seconds?, lesson: Lesson?) -> View {
   now = playback.play(bytes, moment)
@@ -44,27 +39,11 @@ fn of_plain(bytes: [u8], whole: Playback, moment: Seconds?, lesson: Lesson?) -> 
     moment,
     strokes: measure.visible_strokes(now.board.strokes, whole.board.strokes, lesson),
     bytes_received: now.bytes_received,
-    lag: lesson.map(known => lag(known, now, moment)),
+    lag: lesson.map(known => lag.of_plain(known, now, moment)),
     frame: geometry.bounds(whole.board.strokes.flat_map(stroke => stroke.points())),
     is_cut_short: whole.is_cut_short,
   }
 }
-
-// The stream has to tell the lesson, so that what has arrived is the first of its events.
-fn lag(lesson: Lesson, now: Playback, moment: Seconds?) -> Lag {
-  var late = Lag { strokes: 0, erasures: 0 }
-  for event in lesson.events[now.arrivals.size..] {
-    if moment is some(time) and event.time > time { break }
-    match event.action {
-      :draw(_) => late.strokes += 1
-      :erase(_) => late.erasures += 1
-    }
-  }
-
-  late
-}
-
-// ## A sturdy stream
 
 fn of_sturdy(sturdy: Recording, moment: Seconds?, lesson: Lesson?, missed: Outages?) -> View {
   heard = hearing.play(sturdy, moment, lesson, missed)
@@ -72,31 +51,9 @@ fn of_sturdy(sturdy: Recording, moment: Seconds?, lesson: Lesson?, missed: Outag
     moment,
     strokes: measure.visible_strokes(heard.now.inks, heard.whole.inks, lesson),
     bytes_received: heard.bytes_received,
-    lag: lesson.map(known => difference(known, heard.now, moment)),
+    lag: lesson.map(known => lag.of_sturdy(known, heard.now, moment)),
     frame: geometry.bounds(heard.whole.inks.flat_map(ink => ink.marks().map(mark => mark.point))),
     is_cut_short: heard.is_cut_short,
     is_catching_up: not heard.now.is_sure,
   }
-}
-
-// Compares the two boards, since a pupil who missed both a stroke and its erasure waits for
-// neither.
-fn difference(lesson: Lesson, pupil: Pupil, moment: Seconds?) -> Lag {
-  var is_on_board = List<Bool>()
-  for event in lesson.events {
-    if moment is some(time) and event.time > time { break }
-    match event.action {
-      :draw(_) => is_on_board.push(true)
-      :erase(id) => is_on_board[id] = false
-    }
-  }
-
-  var late = Lag { strokes: 0, erasures: 0 }
-  for id, teacher_has in is_on_board {
-    pupil_has = pupil.inks.get(id) is some(ink) and ink.is_shown()
-    if teacher_has and not pupil_has { late.strokes += 1 }
-    if pupil_has and not teacher_has { late.erasures += 1 }
-  }
-
-  late
 }

@@ -7,12 +7,13 @@ import ../classroom {
   shortened,
 }
 import ../geometry { Distance, Mark }
+import ../lag { Lag }
 import ../listing
 import ../measure { VisibleStroke }
 import ../model { Walk }
 import ../outline
 import ../svg
-import ../view { Lag, View }
+import ../view { View }
 import ./broadcast { Percent }
 import ./contradictions { could_be_one_stream }
 import ./fact { Fact, Shape, Tally }
