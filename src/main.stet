@@ -1,14 +1,16 @@
-// The command line. Only this module reads files or prints.
+// The command line. Only this module and out_file read files or print.
 import cli
 import io
 import system
 import ./board { BoardError }
 import ./braille { Columns }
 import ./encoder
+import ./exit_codes { Failure, cant_start, cant_write, invalid_input }
 import ./lesson { Lesson, Seconds, WrongLesson }
 import ./link { Allowance }
 import ./listing
 import ./message { ReadError }
+import ./out_file
 import ./receiver { StreamError }
 import ./stream { NotSturdy }
 import ./sturdy/broadcast { Percent }
@@ -58,15 +60,9 @@ EncodeOptions is cli.Cli {
   allowance as "-a --allowance BYTES", out as "-o --out STREAM", repeat as "--repeat PERCENT"
 }
 
-data Failure { exit_code: u8, message: Text }
-
-const invalid_input: u8 = 1
-const cant_start: u8 = 2
-const cant_write: u8 = 3
-
 // Rule 12. No file is written until it has been found not to begin like a lesson.
 claim before io.save_or_print(out, _) {
-  out is some(path) and last begins_like_lesson(path) returned false
+  out is some(path) and last out_file.begins_like_lesson(path) returned false
 }
 
 claim never uses files except [files.read, io.is_same_file, io.save_or_print]
@@ -101,11 +97,11 @@ fn run(command: Command) {
 }
 
 fn encode(lesson_path: Path?, allowance: Allowance, repeat: Percent?, out: Path) {
-  lesson = read_lesson_apart_from(lesson_path, out)
+  lesson = read_lesson_to_encode(lesson_path, out)
   if repeat is some(percent) { return encode_sturdy(lesson, allowance, percent, out) }
 
   encoded = encoder.encode(lesson, allowance)
-  write_stream(out, encoded.stream)
+  out_file.write(out, encoded.stream)
   io.print_error(summary(lesson, encoded.stream, encoded.rough_by, encoded.exact_by, allowance))
 }
 
@@ -118,62 +114,17 @@ fn encode_sturdy(lesson: Lesson, allowance: Allowance, percent: Percent, out: Pa
     }
   }
 
-  write_stream(out, sent.stream)
+  out_file.write(out, sent.stream)
   first_time = summary(lesson, sent.stream, sent.rough_by, sent.exact_by, allowance)
   io.print_error("{first_time}, and sent again by {link.time_after(sent.stream.size, allowance)} s")
 }
 
-fn write_stream(out: Path, stream: [u8]) {
-  is_kept = begins_like_lesson(out) catch e {
-    fail Failure { exit_code: cant_start, message: "can't tell if --out is a lesson: {e}" }
-  }
-
-  if is_kept {
-    fail Failure {
-      exit_code: cant_start,
-      message: "--out begins like a lesson, so it wasn't replaced",
-    }
-  }
-
-  io.save_or_print(out, add => add(stream)) catch e {
-    fail Failure { exit_code: cant_write, message: "{e}" }
-  }
-}
-
-// Only an ordinary file is read, since reading a pipe or a terminal would wait.
-fn begins_like_lesson(path: Path) -> Bool {
-  found = io.stat(path) else return false
-  if found.kind is not :file or found.size == 0 { return false }
-
-  var file = io.reader(path), wanted = 4096
-  loop {
-    is_whole = file.fill(wanted) < wanted
-    if lesson.begins_with_stroke(file.buffered(), is_whole) is some(answer) { return answer }
-    wanted = 2 * file.buffered().size
-  }
-}
-
-// Fails if writing to `out` would destroy the lesson.
-fn read_lesson_apart_from(path: Path?, out: Path) -> Lesson {
+// The text is only kept until `out` has been compared with it.
+fn read_lesson_to_encode(path: Path?, out: Path) -> Lesson {
   text = read_input(path)
   lesson = parse_lesson(text)
-  is_same = is_lesson(out, path, text) catch e {
-    fail Failure { exit_code: cant_start, message: "{e}" }
-  }
-
-  if is_same {
-    fail Failure { exit_code: cant_start, message: "--out is the lesson itself" }
-  }
-
+  out_file.refuse_same_lesson(out, path, text)
   lesson
-}
-
-fn is_lesson(out: Path, lesson_path: Path?, text: [u8]) -> Bool {
-  if lesson_path is some(path) and io.is_same_file(path, out) { return true }
-
-  // A pipe doesn't say what file it came from, so the bytes have to.
-  found = io.stat(out) else return false
-  found.kind is :file and 0 < found.size == text.size and io.read(out) == text
 }
 
 fn summary(lesson: Lesson, stream: [u8], rough_by: Int, exact_by: Int, rate: Allowance) -> Text {
