@@ -22,10 +22,10 @@ import ./view { View }
 
 // Sends a teacher's pen strokes over a very slow link: rough shapes first, and then refinements.
 type Command =
-  | encode(lesson: cli.FileOrDash, EncodeOptions)  // turn a lesson into a stream
-  | list(stream: cli.FileOrDash, ViewOptions)      // list the strokes that a pupil sees
-  | draw(stream: cli.FileOrDash, DrawOptions)      // draw the board that a pupil sees
-  | svg(stream: cli.FileOrDash, ViewOptions)       // print that board as an SVG picture
+  | encode(lesson: cli.FileOrDash, EncodeOptions)           // turn a lesson into a stream
+  | list(stream: cli.FileOrDash, ViewOptions)               // list the strokes that a pupil sees
+  | draw(stream: cli.FileOrDash, ViewOptions, DrawOptions)  // draw the board that a pupil sees
+  | svg(stream: cli.FileOrDash, ViewOptions)                // print that board as an SVG picture
 
 data EncodeOptions {
   allowance: Allowance,  // the bytes that the link carries each second
@@ -40,9 +40,6 @@ data ViewOptions {
 }
 
 data DrawOptions {
-  at: Seconds?,         // the moment to show, if not the end
-  lesson: cli.File?,    // the original, to measure the error against
-  miss: List<Outages>,  // times when the pupil hears nothing of a sturdy stream, as in 0-4.5,10-20
   width: Columns = 80,  // the picture's width in characters
 }
 
@@ -52,9 +49,7 @@ ViewOptions is cli.Cli {
   at as "--at SECONDS", lesson as "--lesson LESSON", miss as "--miss FROM-TO"
 }
 
-DrawOptions is cli.Cli {
-  at as "--at SECONDS", lesson as "--lesson LESSON", miss as "--miss FROM-TO"
-}
+DrawOptions is cli.Cli
 
 EncodeOptions is cli.Cli {
   allowance as "-a --allowance BYTES", out as "-o --out STREAM", repeat as "--repeat PERCENT"
@@ -82,15 +77,15 @@ fn run(command: Command) {
       encode(lesson.path(), options.allowance, options.repeat, options.out.path())
     }
     :list(stream, options) => {
-      seen = read_view(stream.path(), options.at, options.lesson?.path(), options.miss)
+      seen = read_view(stream.path(), options)
       print_view(seen, listing.list(seen))
     }
-    :draw(stream, options) => {
-      seen = read_view(stream.path(), options.at, options.lesson?.path(), options.miss)
-      print_view(seen, braille.draw(seen, options.width))
+    :draw(stream, options, picture) => {
+      seen = read_view(stream.path(), options)
+      print_view(seen, braille.draw(seen, picture.width))
     }
     :svg(stream, options) => {
-      seen = read_view(stream.path(), options.at, options.lesson?.path(), options.miss)
+      seen = read_view(stream.path(), options)
       print_view(seen, svg.draw(seen))
     }
   }
@@ -133,10 +128,15 @@ fn summary(lesson: Lesson, stream: [u8], rough_by: Int, exact_by: Int, rate: All
   "{strokes} in {stream.size} bytes: all there by {rough} s, and exact by {exact} s"
 }
 
-fn read_view(stream_path: Path?, moment: Seconds?, lesson_path: Path?, miss: [Outages]) -> View {
-  stream = read_input(stream_path)
-  original: Lesson? = if lesson_path is some(path) { parse_lesson(read_input(path)) } else { none }
-  view.at(stream, moment, original, outages.joined(miss)) catch e {
+fn read_view(stream_path: Path?, options: ViewOptions) -> View {
+  bytes = read_input(stream_path)
+  original: Lesson? = if options.lesson is some(file) {
+    parse_lesson(read_input(file.path()))
+  } else {
+    none
+  }
+
+  view.at(bytes, options.at, original, outages.joined(options.miss)) catch e {
     message = match e {
       ReadError(error) => error.message
       StreamError(error) => error.message
