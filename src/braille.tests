@@ -1,9 +1,9 @@
 import ./encoder
 import ./geometry { Points }
-import ./lesson
+import ./lesson_file
 
 fn picture(text: Str, columns: Columns) -> List<Text> {
-  stream = encoder.encode(lesson.parse(text), 100).stream
+  stream = encoder.encode(lesson_file.parse(text), 100).stream
   lines = draw(view.at(stream, none, none), columns).lines()
   lines[..lines.size - 1].map(line => copy line)
 }

@@ -1,8 +1,9 @@
 import ./lesson { Seconds }
+import ./lesson_file
 import ./playback
 
 fn encode_text(text: Str, allowance: Allowance) -> List<u8> {
-  encode(lesson.parse(text), allowance).stream
+  encode(lesson_file.parse(text), allowance).stream
 }
 
 // Returns each stroke that a pupil sees, as its points.
@@ -49,7 +50,7 @@ test "a refinement isn't started if it would hold up a stroke" {
 }
 
 test "nothing more is sent about an erased stroke" {
-  encoded = encode(lesson.parse("0 stroke {wobble}\n10 erase 1"), 1)
+  encoded = encode(lesson_file.parse("0 stroke {wobble}\n10 erase 1"), 1)
   expect encoded.rough_by == 11 and encoded.exact_by == 11 and encoded.stream.size == 12
 }
 

@@ -7,6 +7,7 @@ import ./braille { Columns }
 import ./encoder
 import ./exit_codes { Failure, cant_start, cant_write, invalid_input }
 import ./lesson { Lesson, Seconds, WrongLesson }
+import ./lesson_file
 import ./link { Allowance }
 import ./listing
 import ./message { ReadError }
@@ -164,7 +165,7 @@ fn print_view(seen: View, output: Str) {
 }
 
 fn parse_lesson(text: [u8]) -> Lesson {
-  lesson.parse(text) catch lesson.InvalidLine { line_number, mistake } {
+  lesson_file.parse(text) catch lesson_file.InvalidLine { line_number, mistake } {
     fail Failure { exit_code: invalid_input, message: "line {line_number}: {mistake.message}" }
   }
 }

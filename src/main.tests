@@ -6,6 +6,7 @@ import server/scenarios {
   CommandResult, check_all_or_nothing, main_host, read_file, read_file_bytes, run_command,
   write_file,
 }
+import ./lesson_file
 
 const sample = """
   0 stroke 0,0 100,2 200,0 300,9 400,0
@@ -32,7 +33,7 @@ test "encode writes a stream, from a file or from standard input" with scenarios
 
     expect run_command("encode lesson --allowance 10 --out a") == done
     expect run_command("encode - -a 10 -o b", input: sample) == done
-    expect read_file_bytes("a") == encoder.encode(lesson.parse(sample), 10).stream
+    expect read_file_bytes("a") == encoder.encode(lesson_file.parse(sample), 10).stream
     expect read_file_bytes("b") == read_file_bytes("a")
   })
 }
@@ -740,7 +741,7 @@ test "a bad undo is reported with its line, and nothing is written" with scenari
 }
 
 test "a lesson without undo gives the very bytes that it did before there was one" {
-  known = lesson.parse(pythagoras)
+  known = lesson_file.parse(pythagoras)
   expect codec.hex(sha256(encoder.encode(known, 20).stream))
     == "3c65a4eca289712a32330cb182e767ffa88dc6c3e1221d47eff951b5acda0787"
   expect codec.hex(sha256(broadcast.encode(known, 20, 25).stream))

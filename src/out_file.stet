@@ -9,7 +9,7 @@
 // main.stet claims that nothing is written without the second.
 import io
 import ./exit_codes { Failure, cant_start, cant_write }
-import ./lesson
+import ./lesson_file
 
 // Fails if `out` is the file at `lesson_path`, or has just the lesson's bytes.
 pub fn refuse_same_lesson(out: Path, lesson_path: Path?, text: [u8]) {
@@ -43,7 +43,7 @@ fn begins_like_lesson(out: Path) -> Bool {
   var file = io.reader(out), wanted = 4096
   loop {
     is_whole = file.fill(wanted) < wanted
-    if lesson.begins_with_stroke(file.buffered(), is_whole) is some(answer) { return answer }
+    if lesson_file.begins_with_stroke(file.buffered(), is_whole) is some(answer) { return answer }
     wanted = 2 * file.buffered().size
   }
 }

@@ -10,6 +10,7 @@ import ./encoder
 import ./geometry { Offset, Point }
 import ./lag { Lag }
 import ./lesson { Lesson, WrongLesson }
+import ./lesson_file
 import ./link { Allowance }
 import ./measure { VisibleStroke }
 import ./message { Message }
@@ -49,7 +50,7 @@ data Run {
 
 // Encodes a lesson, and checks that each message is the one that the rules ask for.
 fn watch(take deeds: List<Timed>, rate: Allowance) -> Run {
-  recorded = lesson.parse(lesson_text(deeds))
+  recorded = lesson_file.parse(lesson_text(deeds))
   encoded = encoder.encode(recorded, rate)
 
   var input = cursor.new(encoded.stream)
@@ -254,7 +255,7 @@ test "a lesson is refused just if the stream couldn't be telling it, whatever th
   for change in Edit.all {
     for at in 0..run.deeds.size {
       others = edited(run.deeds, change, at, amount)
-      other = lesson.parse(lesson_text(others)) catch _ { continue }
+      other = lesson_file.parse(lesson_text(others)) catch _ { continue }
       for size in [run.stream.size, run.milestones[rng.below(run.messages.size)].bytes] {
         moment = lesson.Seconds.of(lesson.Thousandths.units(rng.below(60_000)))
         if run.could_tell(others, size) {

@@ -3,7 +3,8 @@
 // An erased stroke never returns to a pupil's board. So undoing an erasure draws a new stroke with
 // the same points, and the teacher's number for the old one passes to it.
 import ./geometry { Points }
-import ./lesson { Drawing, Lesson, Mistake, Seconds, StrokeId, board_after }
+import ./lesson { Drawing, Lesson, Seconds, StrokeId, board_after }
+import ./mistake { Mistake }
 
 // How the teacher names a stroke: by its place among the `stroke` lines. It starts at 0 here.
 type Number = Int where it >= 0

@@ -2,7 +2,8 @@ import random
 import ./encoder
 import ./geometry { Point }
 import ./lag { Lag }
-import ./lesson { Event, InvalidLine }
+import ./lesson { Event }
+import ./lesson_file { InvalidLine }
 import ./link
 import ./model { Walk }
 import ./sturdy/broadcast
@@ -11,7 +12,7 @@ import ./view { View }
 
 // The lines follow three dots, which are drawn by 3 s.
 fn events_of(lines: [Str]) -> List<Event> {
-  lesson.parse("1 stroke 1,1\n2 stroke 2,2\n3 stroke 3,3\n" + lines.join("\n")).events
+  lesson_file.parse("1 stroke 1,1\n2 stroke 2,2\n3 stroke 3,3\n" + lines.join("\n")).events
 }
 
 test "undoing a stroke erases it, and a second undo goes further back" {
@@ -59,7 +60,7 @@ test "there's no redo, and nothing to undo before the first line" {
     mistake: :nothing_to_undo,
   }
 
-  expect lesson.parse("0 undo") fails InvalidLine { line_number: 1, mistake: :nothing_to_undo }
+  expect lesson_file.parse("0 undo") fails InvalidLine { line_number: 1, mistake: :nothing_to_undo }
 }
 
 test "a count is the same as that many undos" {
@@ -129,16 +130,16 @@ fn expect_picture(seen: View, picture: List<Text>) {
 
 test "on a fast link, the pupil's board looks like the teacher's after every line" (seed: u16) {
   board = generated(seed)
-  known = lesson.parse(board.text)
+  known = lesson_file.parse(board.text)
   stream = encoder.encode(known, 10_000).stream
   for index, picture in board.pictures {
-    expect_picture(view.at(stream, lesson.parse_time("{index + 1}.999"), known), picture)
+    expect_picture(view.at(stream, lesson_file.parse_time("{index + 1}.999"), known), picture)
   }
 }
 
 test "on a slow link it does in the end, even after an outage" (seed: u16, rate: u8, start: u8) {
   board = generated(seed)
-  (known, picture) = (lesson.parse(board.text), board.pictures[line_count - 1])
+  (known, picture) = (lesson_file.parse(board.text), board.pictures[line_count - 1])
   allowance = 1 + Int(rate)
   expect_picture(view.at(encoder.encode(known, allowance).stream, none, known), picture)
 
@@ -155,8 +156,8 @@ test "on a slow link it does in the end, even after an outage" (seed: u16, rate:
 test "undoing every line that's left clears the board, and one more is refused" (seed: u16) {
   board = generated(seed)
   left = board.earlier.size
-  expect left == 0 or not lesson.parse("{board.text}99 undo {left}").is_on_board.has(true)
-  expect lesson.parse("{board.text}99 undo {left + 1}") fails InvalidLine {
+  expect left == 0 or not lesson_file.parse("{board.text}99 undo {left}").is_on_board.has(true)
+  expect lesson_file.parse("{board.text}99 undo {left + 1}") fails InvalidLine {
     line_number: line_count + 1,
     mistake: :nothing_to_undo,
   }

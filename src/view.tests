@@ -1,6 +1,7 @@
 import ./braille
 import ./encoder
 import ./geometry { Point }
+import ./lesson_file
 import ./listing
 import ./svg
 
@@ -12,7 +13,7 @@ const text = """
   20 erase 1
   """
 
-fn sample_stream() -> List<u8> { encoder.encode(lesson.parse(text), 1).stream }
+fn sample_stream() -> List<u8> { encoder.encode(lesson_file.parse(text), 1).stream }
 
 fn errors(moment: Seconds?, known: Lesson?) -> List<Text> {
   at(sample_stream(), moment, known).strokes.map(stroke => {
@@ -21,7 +22,7 @@ fn errors(moment: Seconds?, known: Lesson?) -> List<Text> {
 }
 
 test "with the lesson, each error is the true one" {
-  known = lesson.parse(text)
+  known = lesson_file.parse(text)
   expect errors(9.999, known).is_empty()
   expect errors(16, known) == ["0: 9.00", "1: 8.00"]
   expect errors(20, known) == ["0: 6.00", "1: 8.00"]
@@ -34,7 +35,7 @@ test "without it, a stroke that the stream never finishes only has a lower bound
   expect errors(20, none) == ["0: 0.00 or more", "1: 8.00"]
 }
 
-fn lag_at(moment: Seconds?) -> Lag? { at(sample_stream(), moment, lesson.parse(text)).lag }
+fn lag_at(moment: Seconds?) -> Lag? { at(sample_stream(), moment, lesson_file.parse(text)).lag }
 
 test lag_at {
   0      => Lag { strokes: 2, erasures: 0 }
@@ -47,14 +48,14 @@ test lag_at {
 test "the caption owns up to one unknown error among known ones, and to a late erasure alone" {
   expect listing.caption(at(sample_stream(), 20, none))
     == ["At 20.000 s, after 20 bytes: 2 strokes, 5/8 points, error at least 8.00"]
-  expect listing.caption(at(sample_stream(), 20, lesson.parse(text))) == [
+  expect listing.caption(at(sample_stream(), 20, lesson_file.parse(text))) == [
     "At 20.000 s, after 20 bytes: 2 strokes, 5/8 points, error 8.00",
     "Still to arrive: 0 strokes and 1 erasure",
   ]
 }
 
 test "a stream that's cut short is measured against all of its lesson" {
-  view = at(sample_stream()[..12], none, lesson.parse(text))
+  view = at(sample_stream()[..12], none, lesson_file.parse(text))
   expect view.is_cut_short and view.lag == Lag { strokes: 1, erasures: 1 }
   expect view.strokes.map(stroke => stroke.error) == [9]
 }
@@ -73,11 +74,11 @@ test "another lesson is refused" {
     text.replace("erase 1", "erase 2"),
     text.replace("0 stroke", "19 stroke"),
   )
-  expect at(sample_stream(), 16, lesson.parse(other)) fails WrongLesson {}
+  expect at(sample_stream(), 16, lesson_file.parse(other)) fails WrongLesson {}
 }
 
 test "even a stream that's cut short can't have an erasure that its lesson lacks" {
-  other = lesson.parse(text.replace("20 erase 1", ""))
+  other = lesson_file.parse(text.replace("20 erase 1", ""))
   expect at(sample_stream()[..21], none, other) fails WrongLesson {}
 }
 
@@ -89,16 +90,16 @@ test "a lesson that ends with the same board is refused if it got there another 
     "0 stroke 1,1\n1 stroke 2,2\n50 erase 1\n60 erase 2",
     "0 stroke 1,1\n8 stroke 2,2\n10 erase 1\n20 erase 2",
   )
-  stream = encoder.encode(lesson.parse(sent), 10).stream
-  expect at(stream, 15, lesson.parse(other)) fails WrongLesson {}
+  stream = encoder.encode(lesson_file.parse(sent), 10).stream
+  expect at(stream, 15, lesson_file.parse(other)) fails WrongLesson {}
 }
 
 test "a pupil may have an erasure at the moment that it's made, and no sooner" {
-  expect at(sample_stream(), none, lesson.parse(text.replace("20 erase", "21 erase"))) succeeds
+  expect at(sample_stream(), none, lesson_file.parse(text.replace("20 erase", "21 erase"))) succeeds
   expect at(
     sample_stream(),
     none,
-    lesson.parse(text.replace("20 erase", "21.001 erase")),
+    lesson_file.parse(text.replace("20 erase", "21.001 erase")),
   ) fails WrongLesson {}
 }
 
@@ -120,6 +121,6 @@ test "a stream with any one byte changed is shown or refused, whatever the momen
     stream[position] = u8(byte)
     is_valid = is_shown(stream, none, none)
     expect is_shown(stream, 16, none) == is_valid
-    expect not is_shown(stream, 16, lesson.parse(text)) or is_valid
+    expect not is_shown(stream, 16, lesson_file.parse(text)) or is_valid
   }
 }

@@ -2,7 +2,7 @@
 // that they could be about.
 import random
 import ../geometry { Mark, Point }
-import ../lesson
+import ../lesson_file
 import ../view
 import ./fact { Fact, Shape, Tally }
 import ./frame
@@ -102,7 +102,7 @@ fn try_in_turn(facts: [Fact]) {
       expect view.at(stream_of(kept), none, none) succeeds
     } else {
       expect view.at(stream_of(kept), none, none) fails Mixed {}
-      expect view.at(stream_of(kept), 0, lesson.parse("")) fails Mixed {}
+      expect view.at(stream_of(kept), 0, lesson_file.parse("")) fails Mixed {}
       _ = kept.pop()
     }
   }

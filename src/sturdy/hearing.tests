@@ -8,6 +8,7 @@ import ../classroom {
 }
 import ../geometry { Distance, Mark }
 import ../lag { Lag }
+import ../lesson_file
 import ../listing
 import ../measure { VisibleStroke }
 import ../model { Walk }
@@ -251,7 +252,7 @@ test "so it does for a pupil who joins at the printed time, at any allowance" (
   scale = Int(10).pow(zeros % 5)
   rate = digits * scale + more
   deeds = deeds_of(shortened(script)).map(timed => Timed { ..timed, ms: timed.ms / scale })
-  known = lesson.parse(lesson_text(deeds))
+  known = lesson_file.parse(lesson_text(deeds))
   sent = broadcast.encode(known, rate, percent)
   printed = seconds((1000 * sent.exact_by).ceil_div(rate))
   shown = view.at(sent.stream, none, known, Outages { all: [Outage { from: 0, to: printed }] })
@@ -289,7 +290,7 @@ test "a pupil who hears everything refuses any lesson with other events, or late
   for change in Edit.all {
     for at in 0..run.deeds.size {
       others = edited(run.deeds, change, at, amount)
-      other = lesson.parse(lesson_text(others)) catch _ { continue }
+      other = lesson_file.parse(lesson_text(others)) catch _ { continue }
       var could_tell = others.size == events.size
       for i, timed in others {
         could_tell = could_tell
@@ -373,7 +374,7 @@ fn Yesterday.run(self, today: Run, rate: SlowRate) -> Run? {
     :alike(change, at, amount) => edited(today.deeds, change, at % today.deeds.size, amount)
   }
 
-  _ = lesson.parse(lesson_text(deeds)) catch _ { return none }
+  _ = lesson_file.parse(lesson_text(deeds)) catch _ { return none }
   watch(deeds, rate, 50)
 }
 

@@ -1,5 +1,6 @@
 // The times when a pupil hears nothing, as `--miss` gives them: 0-4.5,10-20
 import ../lesson { Seconds }
+import ../lesson_file
 import ../link { Allowance }
 import ./recording { Span }
 
@@ -19,7 +20,7 @@ pub Outages is FromText {
     var all = List<Outage>()
     for word in text.split(',') {
       (start, some(end)) = word.cut('-') else return none
-      (from, to) = (try lesson.parse_time(start), try lesson.parse_time(end))
+      (from, to) = (try lesson_file.parse_time(start), try lesson_file.parse_time(end))
       if from >= to { return none }
       all.push(Outage { from, to })
     }

@@ -5,6 +5,7 @@ import ../classroom { Ink, Miss, Timed, lesson_text }
 import ../encoder
 import ../geometry { Mark }
 import ../lesson { Lesson }
+import ../lesson_file
 import ../link { Allowance }
 import ../message
 import ../outline
@@ -27,7 +28,7 @@ pub data Run {
 }
 
 pub fn watch(take deeds: List<Timed>, rate: Allowance, percent: Percent) -> Run {
-  recorded = lesson.parse(lesson_text(deeds))
+  recorded = lesson_file.parse(lesson_text(deeds))
   sent = broadcast.encode(recorded, rate, percent)
   var run = Run { deeds, recorded, rate, stream: sent.stream, closing: sent.exact_by }
   expect run.split() == sent.rough_by

@@ -1,4 +1,5 @@
 import ../geometry { Mark, Point }
+import ../lesson_file
 import ./fact { Shape, Tally }
 
 // Stroke n is the one point n,n.
@@ -12,7 +13,7 @@ fn counts(surviving: Size, drawn: Size) -> Tally { Tally { drawn, surviving, all
 
 // The facts all arrive at `slots`, and none stands for a miss.
 fn fits(heard: [Fact?], slots: Int = 90) -> Bool {
-  known = lesson.parse(text)
+  known = lesson_file.parse(text)
   var witness = Witness(known, 10)
   for news in heard {
     if news is some(told) { witness.hear(told, slots) } else { witness.miss() }

@@ -1,3 +1,5 @@
+import ./lesson { Event }
+
 test "reads strokes and erasures, around comments and blank lines" {
   lesson = parse("\u{feff}# Sums\r\n0.5 stroke 1,2\t-3,4 # a dash\r\n\n2 stroke 5,6\n2 erase 2 1")
   expect lesson.events == [
