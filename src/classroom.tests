@@ -1,7 +1,10 @@
-// Generated lessons, and a model of what's missing from a stroke, for the tests of both streams.
+// Generated lessons, and models of the pupil's board and the teacher's, for the tests of both
+// streams.
 import random
 import ./geometry { Points }
+import ./lesson { Seconds }
 import ./model { Stride, Walk }
+import ./view { View }
 
 // ## Lessons
 
@@ -65,6 +68,8 @@ pub fn shortened(script: Script) -> List<(Milliseconds, Move)> {
     (pause, Move.draw(Walk { ..walk, size: (walk.size - 1) % 40 + 1 }))
   })
 }
+
+pub fn seconds(ms: Int) -> Seconds { lesson.Thousandths.units(ms) }
 
 pub type Edit = swap_with_next | remove | repeat | advance | delay | move_point | add_point
 
@@ -131,4 +136,32 @@ pub fn Ink.worst_miss(self, messages: Int) -> Miss? {
   @misses(messages).min_by(miss => {
     (-miss.error, miss.from, (miss.index - (miss.from + miss.to) / 2).abs())
   })
+}
+
+// ## The teacher's board
+
+// Returns the strokes that are left on the board.
+pub fn ids_after(deeds: [Timed]) -> List<Int> {
+  var ids = List<Int>(), drawn = 0
+  for timed in deeds {
+    match timed.deed {
+      :draw(_) => {
+        ids.push(drawn)
+        drawn += 1
+      }
+      :erase(id) => ids.retain(other => other != id)
+    }
+  }
+
+  ids
+}
+
+// True if the pupil has exactly the board that the teacher ends with, and knows it.
+pub fn is_exact(shown: View, deeds: [Timed]) -> Bool {
+  originals =
+    deeds.filter_map(timed => if timed.deed is :draw(points) { some(points) } else { none })
+  not shown.is_catching_up
+    and not shown.is_cut_short
+    and shown.strokes.map(stroke => Int(stroke.id)) == ids_after(deeds)
+    and shown.strokes.all(stroke => stroke.points == originals[stroke.id] and stroke.error == 0)
 }

@@ -7,13 +7,13 @@ import ./svg
 
 // At 1 byte a second, the strokes have arrived by 10 s and 16 s. The first is erased by 21 s, when
 // it has had one refinement.
-const text = """
+pub const text = """
   0 stroke 0,0 100,2 200,0 300,9 400,0
   0 stroke 0,0 200,8 400,0
   20 erase 1
   """
 
-fn sample_stream() -> List<u8> { encoder.encode(lesson_file.parse(text), 1).stream }
+pub fn sample_stream() -> List<u8> { encoder.encode(lesson_file.parse(text), 1).stream }
 
 fn errors(moment: Seconds?, known: Lesson?) -> List<Text> {
   at(sample_stream(), moment, known).strokes.map(stroke => {
@@ -63,44 +63,6 @@ test "a stream that's cut short is measured against all of its lesson" {
 test "the frame is the same at every moment" {
   expect at(sample_stream(), each(0, 16, 99), none).frame
     == Bounds { low: Point { x: 0, y: 0 }, high: Point { x: 400, y: 9 } }
-}
-
-test "another lesson is refused" {
-  other = each(
-    "",
-    text + "\n30 stroke 1,1",
-    text.replace("200,8", "200,7"),
-    text.replace("200,8 ", ""),
-    text.replace("erase 1", "erase 2"),
-    text.replace("0 stroke", "19 stroke"),
-  )
-  expect at(sample_stream(), 16, lesson_file.parse(other)) fails WrongLesson {}
-}
-
-test "even a stream that's cut short can't have an erasure that its lesson lacks" {
-  other = lesson_file.parse(text.replace("20 erase 1", ""))
-  expect at(sample_stream()[..21], none, other) fails WrongLesson {}
-}
-
-test "a lesson that ends with the same board is refused if it got there another way" {
-  sent = "0 stroke 1,1\n1 stroke 2,2\n10 erase 1\n20 erase 2"
-  other = each(
-    "0 stroke 1,1\n1 stroke 2,2\n10 erase 2\n20 erase 1",
-    "0 stroke 1,1\n0.5 erase 1\n1 stroke 2,2\n20 erase 2",
-    "0 stroke 1,1\n1 stroke 2,2\n50 erase 1\n60 erase 2",
-    "0 stroke 1,1\n8 stroke 2,2\n10 erase 1\n20 erase 2",
-  )
-  stream = encoder.encode(lesson_file.parse(sent), 10).stream
-  expect at(stream, 15, lesson_file.parse(other)) fails WrongLesson {}
-}
-
-test "a pupil may have an erasure at the moment that it's made, and no sooner" {
-  expect at(sample_stream(), none, lesson_file.parse(text.replace("20 erase", "21 erase"))) succeeds
-  expect at(
-    sample_stream(),
-    none,
-    lesson_file.parse(text.replace("20 erase", "21.001 erase")),
-  ) fails WrongLesson {}
 }
 
 // Returns true if the stream was shown, and false if it was refused.

@@ -1,25 +1,19 @@
 // Damages the sturdy streams of generated lessons, and holds what a pupil is shown to a model that
 // knows which messages were left whole.
 import random
-import ../braille
 import ../classroom {
-  Edit, Ink, Milliseconds, Script, SlowRate, Timed, deeds_of, edited, lesson_text, long_script,
+  Ink, Script, SlowRate, Timed, deeds_of, ids_after, is_exact, lesson_text, long_script, seconds,
   shortened,
 }
-import ../geometry { Distance, Mark }
+import ../geometry { Distance }
 import ../lag { Lag }
 import ../lesson_file
-import ../listing
 import ../measure { VisibleStroke }
 import ../model { Walk }
 import ../outline
-import ../svg
 import ../view { View }
 import ./broadcast { Percent }
-import ./contradictions { could_be_one_stream }
-import ./fact { Fact, Shape, Tally }
 import ./frame
-import ./mix { Mixed }
 import ./outages { Outage }
 import ./watch { Run, Told, watch }
 
@@ -32,8 +26,6 @@ data Fault { harm: Harm, place: u16, length: u8 }
 type Faults = List<Fault> where it.size <= 6
 
 data Damaged { bytes: List<u8>, outages: List<Outage> = [], is_lost: List<Bool> }
-
-fn seconds(ms: Int) -> Seconds { lesson.Thousandths.units(ms) }
 
 fn damage(run: Run, faults: [Fault]) -> Damaged {
   size = run.stream.size
@@ -107,31 +99,6 @@ fn strokes_from(run: Run, heard: [Told]) -> List<VisibleStroke> {
   }
 
   strokes
-}
-
-fn ids_after(deeds: [Timed]) -> List<Int> {
-  var ids = List<Int>(), drawn = 0
-  for timed in deeds {
-    match timed.deed {
-      :draw(_) => {
-        ids.push(drawn)
-        drawn += 1
-      }
-      :erase(id) => ids.retain(other => other != id)
-    }
-  }
-
-  ids
-}
-
-// True if the pupil has exactly the board that the teacher ends with, and knows it.
-fn is_exact(shown: View, deeds: [Timed]) -> Bool {
-  originals =
-    deeds.filter_map(timed => if timed.deed is :draw(points) { some(points) } else { none })
-  not shown.is_catching_up
-    and not shown.is_cut_short
-    and shown.strokes.map(stroke => Int(stroke.id)) == ids_after(deeds)
-    and shown.strokes.all(stroke => stroke.points == originals[stroke.id] and stroke.error == 0)
 }
 
 // Checks what a pupil is shown at a moment.
@@ -276,150 +243,4 @@ test "each byte of a short stream may be changed" {
   bad.bytes[slot] ^= 1 << (slot % 8)
   bad.is_lost[slot] = true
   for told in run.told { look(run, bad, 20 * told.end) }
-}
-
-// Times aren't otherwise checked, so the stream of a lesson that's only earlier could be telling
-// it.
-test "a pupil who hears everything refuses any lesson with other events, or later ones" (
-  script: Script,
-  rate: SlowRate,
-  amount: Milliseconds,
-) {
-  run = watch(deeds_of(shortened(script)), rate, 50)
-  events = run.told.filter(told => told.is_event)
-  for change in Edit.all {
-    for at in 0..run.deeds.size {
-      others = edited(run.deeds, change, at, amount)
-      other = lesson_file.parse(lesson_text(others)) catch _ { continue }
-      var could_tell = others.size == events.size
-      for i, timed in others {
-        could_tell = could_tell
-          and 1000 * events[i].end >= timed.ms * rate
-          and agrees(run, timed, run.deeds[i], events[i])
-      }
-
-      if could_tell {
-        expect view.at(run.stream, 0, other) succeeds
-      } else {
-        expect view.at(run.stream, 0, other) fails WrongLesson {}
-      }
-    }
-  }
-}
-
-// A stroke may differ in the points that were never sent, because it was erased first.
-fn agrees(run: Run, other: Timed, real: Timed, event: Told) -> Bool {
-  (:draw(points), :shape(id, _)) = (other.deed, event.fact) else return other.deed == real.deed
-  ink = run.inks[id]
-  points.size == ink.points.size
-    and List
-      .filled_by(
-        points.size,
-        index => ink.arrivals[index] is none or points[index] == ink.points[index],
-      )
-      .all(is_same => is_same)
-}
-
-// Few values, so that facts often clash.
-type Few = Int where 0 <= it <= 3
-type Lie = tally(Few, Few) | gone(Few, Few) | shape(Few, Few, Few, Bool) | point(Few, Few)
-
-test "made-up facts with sound checks are refused, or else crash no view" (
-  lies: List<(Lie, i32)>,
-  at: u8,
-) {
-  var stream = List<u8>()
-  var facts = List.filled(4, Fact.tally(Tally { drawn: 0, surviving: 0, allowance: 10 }))
-  for told in facts { frame.put(edit stream, told) }
-
-  for (lie, x) in lies {
-    point = geometry.Point { x, y: ~x }
-    told: Fact = match lie {
-      :tally(drawn, surviving) => {
-        :tally(Tally { drawn, surviving, allowance: if x < 0 { 7 } else { 10 } })
-      }
-      :gone(a, b) => :gone(min(a, b), max(a, b))
-      :shape(id, earlier, index, is_last) => {
-        :shape(id, Shape { marks: [Mark { index: min(earlier, index), point }], earlier, is_last })
-      }
-      :point(id, index) => :points(id, [Mark { index, point }])
-    }
-
-    start = stream.size
-    frame.put(edit stream, told)
-    if could_be_one_stream(facts + [told]) {
-      facts.push(told)
-    } else {
-      expect view.at(stream, seconds(100 * Int(at)), none) fails Mixed {}
-      stream.truncate(start)
-    }
-  }
-
-  seen = view.at(stream, seconds(100 * Int(at)), none)
-  caption = listing.caption(seen)[0]
-  for output in [listing.list(seen), braille.draw(seen, 10), svg.draw(seen)] {
-    expect output.contains(caption)
-  }
-}
-
-// ## A recording that's made over yesterday's
-
-type Yesterday = unrelated(Script) | alike(Edit, at: u8, Milliseconds)
-
-// Returns none if the change leaves no valid lesson.
-fn Yesterday.run(self, today: Run, rate: SlowRate) -> Run? {
-  deeds = match self {
-    :unrelated(script) => deeds_of(shortened(script))
-    :alike(_, _, _) if today.deeds.is_empty() => return none
-    :alike(change, at, amount) => edited(today.deeds, change, at % today.deeds.size, amount)
-  }
-
-  _ = lesson_file.parse(lesson_text(deeds)) catch _ { return none }
-  watch(deeds, rate, 50)
-}
-
-// Yesterday's bytes are left wherever the link was down, and after today's end.
-fn recorded_over(today: Run, yesterday: Run, down: Outage) -> List<u8> {
-  List.filled_by(max(today.stream.size, yesterday.stream.size), slot => {
-    is_down =
-      down.from.units * today.rate < 1000 * (slot + 1) and 1000 * slot < down.to.units * today.rate
-    if is_down or slot >= today.stream.size {
-      yesterday.stream.get(slot) else 0
-    } else {
-      today.stream[slot]
-    }
-  })
-}
-
-test "whoever hears all from the printed time has today's board, or is told of a mix" (
-  script: Script,
-  rate: SlowRate,
-  other: Yesterday,
-  other_rate: SlowRate?,
-  seed: u16,
-) {
-  today = watch(deeds_of(shortened(script)), rate, 50)
-  yesterday = other.run(today, other_rate else rate) else return
-  old_end = yesterday.told[yesterday.told.size - 1]
-  printed = (1000 * today.closing).ceil_div(rate)
-  var rng = random.new(seed)
-  for i in 0..12 {
-    from = if i % 2 == 0 { 0 } else { rng.below(printed) }
-    to = if i % 3 == 0 { printed } else { from + 1 + rng.below(printed - from) }
-    down = Outage { from: seconds(from), to: seconds(to) }
-    bytes = recorded_over(today, yesterday, down)
-    if bytes[old_end.start..old_end.end] != yesterday.stream[old_end.start..] {
-      expect is_exact(view.at(bytes, none, none), today.deeds) catch Mixed {} { true }
-    }
-
-    // With the outage as a --miss, the only doubt is over which allowance to time it by.
-    has_header = from * min(rate, yesterday.rate) >= 1000 * today.told[0].end
-    shown = view.at(bytes, none, today.recorded, Outages { all: [down] }) catch Mixed {} {
-      expect yesterday.rate != rate and not has_header
-      expect bytes[old_end.start..old_end.end] == yesterday.stream[old_end.start..]
-      continue
-    }
-
-    expect is_exact(shown, today.deeds)
-  }
 }

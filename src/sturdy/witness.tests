@@ -1,6 +1,12 @@
+import ../classroom {
+  Edit, Milliseconds, Script, SlowRate, Timed, deeds_of, edited, lesson_text, shortened,
+}
 import ../geometry { Mark, Point }
+import ../lesson { WrongLesson }
 import ../lesson_file
+import ../view
 import ./fact { Shape, Tally }
+import ./watch { Run, Told, watch }
 
 // Stroke n is the one point n,n.
 const text = "0 stroke 0,0\n1 stroke 1,1\n5 erase 1\n5 erase 2\n9 stroke 2,2"
@@ -49,4 +55,48 @@ test "what's heard after a miss can still contradict the lesson" {
 test "nothing may be heard before it was made" {
   expect fits([none, :gone(0, 0)], 50) and not fits([none, :gone(0, 0)], 49)
   expect fits([none, :tally(counts(1, 3))], 90) and not fits([none, :tally(counts(1, 3))], 89)
+}
+
+// ## Generated lessons
+
+// Times aren't otherwise checked, so the stream of a lesson that's only earlier could be telling
+// it.
+test "a pupil who hears everything refuses any lesson with other events, or later ones" (
+  script: Script,
+  rate: SlowRate,
+  amount: Milliseconds,
+) {
+  run = watch(deeds_of(shortened(script)), rate, 50)
+  events = run.told.filter(told => told.is_event)
+  for change in Edit.all {
+    for at in 0..run.deeds.size {
+      others = edited(run.deeds, change, at, amount)
+      other = lesson_file.parse(lesson_text(others)) catch _ { continue }
+      var could_tell = others.size == events.size
+      for i, timed in others {
+        could_tell = could_tell
+          and 1000 * events[i].end >= timed.ms * rate
+          and agrees(run, timed, run.deeds[i], events[i])
+      }
+
+      if could_tell {
+        expect view.at(run.stream, 0, other) succeeds
+      } else {
+        expect view.at(run.stream, 0, other) fails WrongLesson {}
+      }
+    }
+  }
+}
+
+// A stroke may differ in the points that were never sent, because it was erased first.
+fn agrees(run: Run, other: Timed, real: Timed, event: Told) -> Bool {
+  (:draw(points), :shape(id, _)) = (other.deed, event.fact) else return other.deed == real.deed
+  ink = run.inks[id]
+  points.size == ink.points.size
+    and List
+      .filled_by(
+        points.size,
+        index => ink.arrivals[index] is none or points[index] == ink.points[index],
+      )
+      .all(is_same => is_same)
 }
