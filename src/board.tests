@@ -1,3 +1,5 @@
+import ./model { spelled }
+
 const still = Offset { x: 0, y: 0 }
 
 // From 10,10 to 50,10, with three points to come.
@@ -12,8 +14,7 @@ fn board_after(messages: [Message]) -> Board {
 
 test "a refinement corrects a guess made from its neighbors" {
   board = board_after([dash, dash, :refine(1, 2, Offset { x: 0, y: 8 }), :refine(1, 1, still)])
-  expect board.strokes[0].points().map(point => point.text())
-    == ["10,10", "20,14", "30,18", "50,10"]
+  expect spelled(board.strokes[0].points()) == "10,10 20,14 30,18 50,10"
   expect board.strokes[0].marks().map(mark => mark.index) == [0, 1, 2, 4]
   expect board.strokes[0].full_size == 5
   expect board.strokes[1].points().size == 2

@@ -1,6 +1,7 @@
 import ./encoder
 import ./geometry { Points }
 import ./lesson_file
+import ./model { spelled }
 
 fn picture(text: Str, columns: Columns) -> List<Text> {
   stream = encoder.encode(lesson_file.parse(text), 100).stream
@@ -20,7 +21,7 @@ test "an empty board, a lone dot and an erased stroke" {
 }
 
 test "any stroke fits the picture" (points: Points, columns: Columns) {
-  lines = picture("0 stroke " + points.map(point => point.text()).join(" "), columns)
+  lines = picture("0 stroke " + spelled(points), columns)
   expect lines.size <= columns / 3 and lines.all(line => line.char_count() <= columns)
   expect lines.any(line => not line.is_empty())
 }

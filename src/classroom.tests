@@ -3,7 +3,7 @@
 import random
 import ./geometry { Points }
 import ./lesson { Seconds }
-import ./model { Stride, Walk }
+import ./model { Stride, Walk, spelled }
 import ./view { View }
 
 // ## Lessons
@@ -52,7 +52,7 @@ pub fn long_script(seed: u16) -> List<(Milliseconds, Move)> {
 fn Timed.line(self) -> Text {
   time = "{@ms / 1000}.{(@ms % 1000).zero_pad(3)}"
   match @deed {
-    :draw(points) => "{time} stroke " + points.map(point => "{point.x},{point.y}").join(" ")
+    :draw(points) => "{time} stroke " + spelled(points)
     :erase(id) => "{time} erase {id + 1}"
   }
 }

@@ -1,5 +1,6 @@
 import ./lesson { Seconds }
 import ./lesson_file
+import ./model { spelled }
 import ./playback
 
 fn encode_text(text: Str, allowance: Allowance) -> List<u8> {
@@ -9,7 +10,7 @@ fn encode_text(text: Str, allowance: Allowance) -> List<u8> {
 // Returns each stroke that a pupil sees, as its points.
 fn seen(stream: [u8], time: Seconds?) -> List<Text> {
   visible = playback.play(stream, time).board.strokes.filter(stroke => not stroke.is_erased)
-  visible.map(stroke => stroke.points().map(point => point.text()).join(" "))
+  visible.map(stroke => spelled(stroke.points()))
 }
 
 test "a stream, worked by hand" {
@@ -65,7 +66,7 @@ test "repeated points, straight runs and the board's corners all come back exact
 }
 
 test "any strokes come back exactly" (strokes: List<Points>, allowance: Allowance) {
-  lines = strokes.map(points => points.map(point => point.text()).join(" "))
+  lines = strokes.map(points => spelled(points))
   text = lines.map(line => "0 stroke {line}").join("\n")
   expect seen(encode_text(text, allowance), none) == lines
 }

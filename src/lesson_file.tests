@@ -1,4 +1,5 @@
 import ./lesson { Event }
+import ./model { spelled }
 
 test "reads strokes and erasures, around comments and blank lines" {
   lesson = parse("\u{feff}# Sums\r\n0.5 stroke 1,2\t-3,4 # a dash\r\n\n2 stroke 5,6\n2 erase 2 1")
@@ -29,7 +30,7 @@ test "every line is read and counted, whatever its comment and however it ends" 
   var text = List<u8>(), events = List<Event>()
   for line in lines {
     if line.stroke is some(points) {
-      text.extend("1 stroke " + points.map(point => point.text()).join(" "))
+      text.extend("1 stroke " + spelled(points))
       events.push(Event { time: 1, action: :draw(Frozen.of(points)) })
     }
 

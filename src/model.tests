@@ -32,6 +32,9 @@ fn wander(from: i32, stride: Stride, edit rng: random.Rng) -> i32 {
   i32(to.clamp(i32.min_value(), i32.max_value()))
 }
 
+// Writes points as a lesson does.
+pub fn spelled(points: [Point]) -> Text { points.map(point => "{point.x},{point.y}").join(" ") }
+
 pub fn squared_length(a: Point, b: Point) -> i128 {
   (x, y) = (i128(b.x) - a.x, i128(b.y) - a.y)
   x * x + y * y

@@ -1,12 +1,14 @@
 // At 10 bytes a second: the header, a wait until 1 s, a stroke of two points that has arrived by
 // 1.4 s, its middle point by 1.7 s, its erasure by 1.8 s, and the end.
+import ./model { spelled }
+
 const stream: List<u8> = ['W', 'B', '1', 10, 24, 5, 36, 1, 52, 3, 1, 37, 2, 0]
 
 fn seen(bytes: [u8], until: Seconds?) -> (Text, Int) {
   playback = play(bytes, until)
   visible = playback.board.strokes.filter(stroke => not stroke.is_erased)
   points = visible.flat_map(stroke => stroke.points())
-  (points.map(point => point.text()).join(" "), playback.bytes_received)
+  (spelled(points), playback.bytes_received)
 }
 
 test "a message is seen when its last byte has arrived, and no sooner" {

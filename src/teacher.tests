@@ -1,11 +1,10 @@
 import random
 import ./encoder
-import ./geometry { Point }
 import ./lag { Lag }
 import ./lesson { Event }
 import ./lesson_file { InvalidLine }
 import ./link
-import ./model { Walk }
+import ./model { Walk, spelled }
 import ./sturdy/broadcast
 import ./sturdy/outages { Outage, Outages }
 import ./view { View }
@@ -78,8 +77,6 @@ data Model {
   earlier: List<List<Int>> = [],
   pictures: List<List<Text>> = [],  // After each line. Line N is at N seconds.
 }
-
-fn spelled(points: [Point]) -> Text { points.map(point => "{point.x},{point.y}").join(" ") }
 
 fn Model.draw(edit self, edit rng: random.Rng) -> Text {
   walk = Walk { seed: u16(rng.below(1 << 16)), size: 1 + rng.below(8), stride: :handwriting }

@@ -11,7 +11,7 @@ import ../listing
 import ../svg
 import ../view
 import ./fact { Fact, Shape, Tally }
-import ./frame
+import ./frame { stream_of }
 import ./mix { Mixed }
 import ./outages { Outage, Outages }
 import ./watch { Run, watch }
@@ -93,17 +93,9 @@ fn could_be_one_stroke(facts: [Fact], stroke: Int) -> Bool {
 
 // ## Made-up messages
 
-// The idle messages leave time for the strokes to have been sent.
-fn stream_of(facts: [Fact]) -> List<u8> {
-  var stream = List<u8>()
-  for _ in 0..4 { frame.put(edit stream, :idle) }
-  for told in facts { frame.put(edit stream, told) }
-  stream
-}
-
 // A fact that's refused is then left out, so that the later ones are tried on a long history.
 fn try_in_turn(facts: [Fact]) {
-  var kept = List<Fact>()
+  var kept = List.filled(4, Fact.idle)  // These leave time for the strokes to have been sent.
   for told in facts {
     kept.push(told)
     if could_be_one_stream(kept) {
@@ -157,10 +149,8 @@ test "made-up facts with sound checks are refused, or else crash no view" (
   lies: List<(Lie, i32)>,
   at: u8,
 ) {
-  var stream = List<u8>()
   var facts = List.filled(4, Fact.tally(Tally { drawn: 0, surviving: 0, allowance: 10 }))
-  for told in facts { frame.put(edit stream, told) }
-
+  var stream = stream_of(facts)
   for (lie, x) in lies {
     point = Point { x, y: ~x }
     told: Fact = match lie {

@@ -24,7 +24,7 @@ fn samples() -> List<Fact> {
   ]
 }
 
-fn stream_of(facts: [Fact]) -> List<u8> {
+pub fn stream_of(facts: [Fact]) -> List<u8> {
   var stream = List<u8>()
   for told in facts { put(edit stream, told) }
   stream
