@@ -30,7 +30,7 @@ test "any distance is the true one, rounded up" (point: Point, start: Point, end
   expect distance_to_segment(point, start, end).units == model.hundredths_off(point, start, end)
 }
 
-test "so is each distance along a stroke" (walk: Walk) {
+test "each distance along a stroke is the true one, rounded up" (walk: Walk) {
   points = walk.points()
   for i, point in points {
     (start, end) = (points[i / 2], points[points.size - 1])

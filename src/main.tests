@@ -60,7 +60,7 @@ test "encode says what's wrong, and writes nothing" with scenarios {
   })
 }
 
-test "a lesson without undo gives the very bytes that it did before there was one" {
+test "the sample lesson's plain and sturdy streams have just these bytes" {
   known = lesson_file.parse(pythagoras)
   expect codec.hex(sha256(encoder.encode(known, 20).stream))
     == "3c65a4eca289712a32330cb182e767ffa88dc6c3e1221d47eff951b5acda0787"

@@ -81,9 +81,13 @@ test "a drawn stroke's rough shape is close enough or has 16 points, and none to
   expect_rough_shape(walk.points())
 }
 
-test "so is the rough shape of any points" (points: Points) { expect_rough_shape(points) }
+test "any points' rough shape is close enough or has 16 points, and none to spare" (
+  points: Points,
+) {
+  expect_rough_shape(points)
+}
 
-test "so is that of every small bend" {
+test "every small bend's rough shape is close enough, with no point to spare" {
   for length in 1..40 {
     for x in 0..length {
       for y in 1..7 {

@@ -3,7 +3,7 @@ import ./lesson { WrongLesson }
 import ./lesson_file
 import ./view { at, sample_stream, text }
 
-test "another lesson is refused" {
+test "another lesson is refused for a plain stream" {
   other = each(
     "",
     text + "\n30 stroke 1,1",

@@ -218,16 +218,20 @@ fn Run.could_tell(self, others: [Timed], size: Int) -> Bool {
 
 // ## The tests
 
-test "every message keeps the rules" (script: Script, rate: SlowRate, seed: u16) {
+test "every plain message keeps the rules" (script: Script, rate: SlowRate, seed: u16) {
   run = watch(deeds_of(shortened(script)), rate)
   run.look_around(run.messages.size / 5 + 1, seed)
 }
 
-test "so it does with long strokes, at any allowance" (script: Script, rate: Allowance, seed: u16) {
+test "plain messages keep the rules with long strokes, at any allowance" (
+  script: Script,
+  rate: Allowance,
+  seed: u16,
+) {
   watch(deeds_of(script), rate).look_around(2, seed)
 }
 
-test "so it does in a long lesson, whose numbers take more than a byte" {
+test "plain messages keep the rules in a long lesson, whose numbers take more than a byte" {
   seed: u16 = each(1, 2)
   run = watch(deeds_of(long_script(seed)), each(7, 127, 128, 300, 16_384, 1_000_000_000))
   run.look_around(3, seed)
@@ -240,7 +244,7 @@ test "so it does in a long lesson, whose numbers take more than a byte" {
   expect run.rate < 16_384 or run.messages.any(sent => sent is :wait(slots) and slots >= 4096)
 }
 
-test "so it does in a long lesson of any shape" (seed: u16, rate: u8) {
+test "plain messages keep the rules in a long lesson of any shape" (seed: u16, rate: u8) {
   watch(deeds_of(long_script(seed)), 100 + 4 * Int(rate)).look_around(1, seed)
 }
 

@@ -134,7 +134,11 @@ test "on a fast link, the pupil's board looks like the teacher's after every lin
   }
 }
 
-test "on a slow link it does in the end, even after an outage" (seed: u16, rate: u8, start: u8) {
+test "on a slow link, the pupil's board ends like the teacher's, even after an outage" (
+  seed: u16,
+  rate: u8,
+  start: u8,
+) {
   board = generated(seed)
   (known, picture) = (lesson_file.parse(board.text), board.pictures[line_count - 1])
   allowance = 1 + Int(rate)

@@ -30,7 +30,7 @@ test "with the lesson, each error is the true one" {
   expect errors(none, known) == ["1: 0.00"]
 }
 
-test "without it, a stroke that the stream never finishes only has a lower bound" {
+test "without the lesson, a stroke that the stream never finishes only has a lower bound" {
   expect errors(16, none) == ["0: 9.00 or more", "1: 8.00"]
   expect errors(20, none) == ["0: 0.00 or more", "1: 8.00"]
 }

@@ -68,7 +68,7 @@ test "a pupil who joins a fast link at the printed time gets every stroke" with 
   })
 }
 
-test "so does one whose link comes back then" with scenarios {
+test "a pupil whose fast link comes back at the printed time gets every stroke" with scenarios {
   with_tool(() => {
     line = List.filled_by(60, x => "{x},0").join(" ")
     write_file("lesson", "0 stroke {line}\n1 stroke 5,5\n")

@@ -3,11 +3,11 @@ import ../geometry { Point }
 import ../model { Walk }
 import ./watch { watch }
 
-test "every message keeps the rules" (script: Script, rate: SlowRate, percent: Percent) {
+test "every sturdy message keeps the rules" (script: Script, rate: SlowRate, percent: Percent) {
   _ = watch(deeds_of(shortened(script)), 4 * rate, percent)
 }
 
-test "so it does with long strokes, on a slow link" (
+test "sturdy messages keep the rules with long strokes, on a slow link" (
   script: Script,
   rate: SlowRate,
   percent: Percent,
@@ -15,7 +15,7 @@ test "so it does with long strokes, on a slow link" (
   _ = watch(deeds_of(script), rate, percent)
 }
 
-test "so it does in a long lesson" {
+test "sturdy messages keep the rules in a long lesson" {
   _ = watch(deeds_of(long_script(1)), each(1, 128, 700), each(10, 90))
 }
 

@@ -181,7 +181,7 @@ test "a pupil has just what's left whole, and is warned while that may be wrong"
   look_around(run, damage(run, faults), 6, seed)
 }
 
-test "so it is in a long lesson, on a link that often fails" {
+test "in a long lesson on a link that often fails, a pupil has what's left whole, and is warned" {
   seed: u16 = each(1, 2)
   run = watch(deeds_of(long_script(seed)), each(30, 600), 50)
   var rng = random.new(seed)
@@ -208,7 +208,7 @@ test "the closing copy gives exactly the teacher's board, whatever came before" 
   }
 }
 
-test "so it does for a pupil who joins at the printed time, at any allowance" (
+test "a pupil who joins at the printed time ends with the teacher's board, at any allowance" (
   script: Script,
   digits: SlowRate,
   zeros: u8,
@@ -231,7 +231,7 @@ test "so it does for a pupil who joins at the printed time, at any allowance" (
   expect 1000 * (start - sent.exact_by) < rate
 }
 
-test "each byte of a short stream may be changed" {
+test "whichever byte of a short stream is changed, a pupil has just what's left whole" {
   deeds = deeds_of([
     (0, :draw(Walk { seed: 1, size: 9, stride: :handwriting })),
     (900, :draw(Walk { seed: 2, size: 5, stride: :tremor })),

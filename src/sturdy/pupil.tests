@@ -37,7 +37,7 @@ test "a shape in parts shows once none is missing" {
   expect board_after([start, middle, finish, tally(1, 1)]) == "0:0,2,5,8 sure"
 }
 
-test "it does however the parts were split, and in whatever order they come" (
+test "a shape shows once its parts cover it, however they're split and ordered" (
   size: u8,
   parts: List<(u8, u8)>,
 ) {
