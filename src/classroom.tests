@@ -97,44 +97,45 @@ pub fn edited(take deeds: List<Timed>, change: Edit, at: Int, amount: Millisecon
 
 // ## The pupil's board
 
-pub data Ink {
+// A teacher's stroke, and when each part of it reaches the pupil.
+pub data SentStroke {
   points: Points,
   arrivals: List<Int?>,  // For each point, how many messages it takes to bring it.
   drawn_by: Int,
   erased_by: Int? = none,
 }
 
-pub fn Ink.has(self, index: Int, messages: Int) -> Bool {
+pub fn SentStroke.has(self, index: Int, messages: Int) -> Bool {
   @arrivals[index] is some(needed) and needed <= messages
 }
 
-pub fn Ink.is_on_board(self, messages: Int) -> Bool {
+pub fn SentStroke.is_on_board(self, messages: Int) -> Bool {
   @drawn_by <= messages and not (@erased_by is some(by) and by <= messages)
 }
 
-pub fn Ink.main_count(self) -> Int { @arrivals.count(arrival => arrival == @drawn_by) }
+pub fn SentStroke.main_count(self) -> Int { @arrivals.count(arrival => arrival == @drawn_by) }
 
 // A point that's missing, the points on either side of it that aren't, and its error in hundredths.
-pub data Miss { from: Int, index: Int, to: Int, error: Int }
+pub data MissingPoint { from: Int, index: Int, to: Int, error: Int }
 
-pub fn Ink.misses(self, messages: Int) -> List<Miss> {
-  var misses = List<Miss>(), from = 0
+pub fn SentStroke.missing(self, messages: Int) -> List<MissingPoint> {
+  var missing = List<MissingPoint>(), from = 0
   for to in 1..@points.size {
     if not @has(to, messages) { continue }
     for index in from + 1..to {
       error = model.hundredths_off(@points[index], @points[from], @points[to])
-      misses.push(Miss { from, index, to, error })
+      missing.push(MissingPoint { from, index, to, error })
     }
 
     from = to
   }
 
-  misses
+  missing
 }
 
-pub fn Ink.worst_miss(self, messages: Int) -> Miss? {
-  @misses(messages).min_by(miss => {
-    (-miss.error, miss.from, (miss.index - (miss.from + miss.to) / 2).abs())
+pub fn SentStroke.furthest_missing(self, messages: Int) -> MissingPoint? {
+  @missing(messages).min_by(point => {
+    (-point.error, point.from, (point.index - (point.from + point.to) / 2).abs())
   })
 }
 

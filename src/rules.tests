@@ -3,8 +3,8 @@
 import cursor
 import random
 import ./classroom {
-  Edit, Ink, Milliseconds, Miss, Script, SlowRate, Timed, deeds_of, edited, lesson_text,
-  long_script, shortened,
+  Edit, Milliseconds, MissingPoint, Script, SentStroke, SlowRate, Timed, deeds_of, edited,
+  lesson_text, long_script, shortened,
 }
 import ./encoder
 import ./geometry { Offset, Point }
@@ -20,13 +20,13 @@ import ./view
 // ## The next refinement
 
 // Returns the refinement that the rules ask for, given each stroke's worst point.
-fn next_refinement(inks: [Ink], worst: [Miss?]) -> Message? {
-  id = try worst.find_min_by(miss => -(miss?.error else -1))
-  Miss { from, index, to, .. } = try worst[id]
-  (a, p, b) = (inks[id].points[from], inks[id].points[index], inks[id].points[to])
+fn next_refinement(strokes: [SentStroke], worst: [MissingPoint?]) -> Message? {
+  id = try worst.find_min_by(point => -(point?.error else -1))
+  MissingPoint { from, index, to, .. } = try worst[id]
+  (a, p, b) = (strokes[id].points[from], strokes[id].points[index], strokes[id].points[to])
   x = p.x - guess(a.x, b.x, index - from, to - from)
   y = p.y - guess(a.y, b.y, index - from, to - from)
-  :refine(inks.size - 1 - id, index, Offset { x, y })
+  :refine(strokes.size - 1 - id, index, Offset { x, y })
 }
 
 fn guess(a: Int, b: Int, done: Int, whole: Int) -> Int {
@@ -45,7 +45,7 @@ data Run {
   stream: List<u8>,
   messages: List<Message>,
   milestones: List<Milestone>,  // By the number of messages.
-  inks: List<Ink>,
+  strokes: List<SentStroke>,
 }
 
 // Encodes a lesson, and checks that each message is the one that the rules ask for.
@@ -58,7 +58,7 @@ fn watch(take deeds: List<Timed>, rate: Allowance) -> Run {
 
   var slot = input.position(), free_without_refinements = slot, delivered = 0
   var busy_slots = List.filled_by(slot, i => Int(i)), milestones = List<Milestone>()
-  var messages = List<Message>(), inks = List<Ink>(), worst = List<Miss?>()
+  var messages = List<Message>(), strokes = List<SentStroke>(), worst = List<MissingPoint?>()
   milestones.push(Milestone { slots: slot, bytes: slot })
   while messages.last() is not some(:end) {
     (start, bytes_before) = (slot, input.position())
@@ -84,36 +84,36 @@ fn watch(take deeds: List<Timed>, rate: Allowance) -> Run {
         }
 
         expect arrivals.size == points.size
-        inks.push(Ink { points, arrivals, drawn_by: messages.size })
-        worst.push(inks[inks.size - 1].worst_miss(messages.size))
+        strokes.push(SentStroke { points, arrivals, drawn_by: messages.size })
+        worst.push(strokes[strokes.size - 1].furthest_missing(messages.size))
       }
       :erase(age) => {
-        id = inks.size - 1 - age
+        id = strokes.size - 1 - age
         expect deeds[delivered - 1].deed == :erase(id)
-        inks[id].erased_by = messages.size
+        strokes[id].erased_by = messages.size
         worst[id] = none
       }
       :refine(age, index, _) => {
-        id = inks.size - 1 - age
-        expect id >= 0 and inks[id].erased_by is none and inks[id].arrivals[index] is none
-        expect next_refinement(inks, worst) == next
-        inks[id].arrivals[index] = messages.size
-        worst[id] = inks[id].worst_miss(messages.size)
+        id = strokes.size - 1 - age
+        expect id >= 0 and strokes[id].erased_by is none and strokes[id].arrivals[index] is none
+        expect next_refinement(strokes, worst) == next
+        strokes[id].arrivals[index] = messages.size
+        worst[id] = strokes[id].furthest_missing(messages.size)
       }
       :wait(slots) => {
         expect delivered < deeds.size
-        if next_refinement(inks, worst) is some(due) { expect slots < message.encode(due).size }
+        if next_refinement(strokes, worst) is some(due) { expect slots < message.encode(due).size }
       }
       :end => expect start == encoded.exact_by
     }
   }
 
   expect ends_exactly(recorded, rate)
-  expect delivered == deeds.size and worst.all(miss => miss is none)
+  expect delivered == deeds.size and worst.all(point => point is none)
   expect encoded.rough_by == free_without_refinements
   expect busy_slots.size == encoded.stream.size
   for i in rate..busy_slots.size { expect busy_slots[i] - busy_slots[i - rate] >= rate }
-  Run { deeds, recorded, rate, stream: encoded.stream, messages, milestones, inks }
+  Run { deeds, recorded, rate, stream: encoded.stream, messages, milestones, strokes }
 }
 
 // ## Looking at the decoder
@@ -121,27 +121,28 @@ fn watch(take deeds: List<Timed>, rate: Allowance) -> Run {
 // Returns the strokes that a pupil has after some messages. Their errors are measured against the
 // points that `known` messages bring, or against all of them.
 fn Run.strokes_after(self, messages: Int, known: Int?) -> List<VisibleStroke> {
-  var strokes = List<VisibleStroke>()
-  for id, ink in @inks {
-    if ink.drawn_by > messages or ink.erased_by is some(by) and by <= messages { continue }
+  var shown = List<VisibleStroke>()
+  for id, stroke in @strokes {
+    if stroke.drawn_by > messages or stroke.erased_by is some(by) and by <= messages { continue }
 
     var points = List<Point>()
-    for index, point in ink.points {
-      if ink.has(index, messages) { points.push(point) }
+    for index, point in stroke.points {
+      if stroke.has(index, messages) { points.push(point) }
     }
 
-    misses = ink.misses(messages)
-    seen = misses.filter(miss => if known is some(all) { ink.has(miss.index, all) } else { true })
-    strokes.push(VisibleStroke {
+    missing = stroke.missing(messages)
+    seen =
+      missing.filter(point => if known is some(all) { stroke.has(point.index, all) } else { true })
+    shown.push(VisibleStroke {
       id,
       points,
-      full_size: ink.points.size,
-      error: geometry.Distance.units(seen.map(miss => miss.error).max() else 0),
-      is_lower_bound: seen.size < misses.size,
+      full_size: stroke.points.size,
+      error: geometry.Distance.units(seen.map(point => point.error).max() else 0),
+      is_lower_bound: seen.size < missing.size,
     })
   }
 
-  strokes
+  shown
 }
 
 // Checks what the first `size` bytes of the stream show at a moment, with the lesson and without.
@@ -199,10 +200,10 @@ fn Run.could_tell(self, others: [Timed], size: Int) -> Bool {
     if 1000 * @milestones[i + 1].slots < other.ms * @rate { return false }
     if sent is :stroke(_, _) {
       :draw(points) = other.deed else return false
-      ink = @inks[drawn]
-      if points.size != ink.points.size { return false }
+      stroke = @strokes[drawn]
+      if points.size != stroke.points.size { return false }
       for index, point in points {
-        if ink.has(index, in_file) and point != ink.points[index] { return false }
+        if stroke.has(index, in_file) and point != stroke.points[index] { return false }
       }
 
       drawn += 1

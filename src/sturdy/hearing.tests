@@ -2,8 +2,8 @@
 // knows which messages were left whole.
 import random
 import ../classroom {
-  Ink, Script, SlowRate, Timed, deeds_of, ids_after, is_exact, lesson_text, long_script, seconds,
-  shortened,
+  Script, SentStroke, SlowRate, Timed, deeds_of, ids_after, is_exact, lesson_text, long_script,
+  seconds, shortened,
 }
 import ../geometry { Distance }
 import ../lag { Lag }
@@ -72,33 +72,37 @@ fn Damaged.view(self, ms: Int?, known: Lesson?) -> View {
 
 // Returns the strokes that some messages leave, with errors that are measured against the lesson.
 fn strokes_from(run: Run, heard: [Told]) -> List<VisibleStroke> {
-  var inks = run.inks.map(ink => Ink { ..ink, arrivals: List.filled<Int?>(ink.points.size, none) })
-  var is_gone = List.filled(inks.size, false)
+  var strokes = run.strokes.map(stroke => SentStroke {
+    ..stroke,
+    arrivals: List.filled<Int?>(stroke.points.size, none),
+  })
+
+  var is_gone = List.filled(strokes.size, false)
   for told in heard {
     match told.fact {
       :gone(first, last) => for id in first..=last { is_gone[id] = true }
-      :shape(id, shape) => for mark in shape.marks { inks[id].arrivals[mark.index] = 0 }
-      :points(id, marks) => for mark in marks { inks[id].arrivals[mark.index] = 0 }
+      :shape(id, shape) => for mark in shape.marks { strokes[id].arrivals[mark.index] = 0 }
+      :points(id, marks) => for mark in marks { strokes[id].arrivals[mark.index] = 0 }
       :idle | :tally(_) | :end(_) => {}
     }
   }
 
-  var strokes = List<VisibleStroke>()
-  for id, ink in inks {
-    has_rough_shape = outline.main_points(ink.points).all(index => ink.has(index, 0))
+  var shown = List<VisibleStroke>()
+  for id, stroke in strokes {
+    has_rough_shape = outline.main_points(stroke.points).all(index => stroke.has(index, 0))
     if is_gone[id] or not has_rough_shape { continue }
-    strokes.push(VisibleStroke {
+    shown.push(VisibleStroke {
       id,
       points: List
-        .filled_by(ink.points.size, index => index)
-        .filter_map(index => if ink.has(index, 0) { some(ink.points[index]) } else { none }),
-      full_size: ink.points.size,
-      error: Distance.units(ink.misses(0).map(miss => miss.error).max() else 0),
+        .filled_by(stroke.points.size, index => index)
+        .filter_map(index => if stroke.has(index, 0) { some(stroke.points[index]) } else { none }),
+      full_size: stroke.points.size,
+      error: Distance.units(stroke.missing(0).map(point => point.error).max() else 0),
       is_lower_bound: false,
     })
   }
 
-  strokes
+  shown
 }
 
 // Checks what a pupil is shown at a moment.

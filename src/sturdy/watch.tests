@@ -1,7 +1,7 @@
 // Watches a sturdy stream go out, and holds each message to the rules for sending. The model shares
 // none of the encoder's geometry, clock or choices.
 import cursor
-import ../classroom { Ink, Miss, Timed, lesson_text }
+import ../classroom { MissingPoint, SentStroke, Timed, lesson_text }
 import ../encoder
 import ../geometry { Mark }
 import ../lesson { Lesson }
@@ -22,9 +22,9 @@ pub data Run {
   rate: Allowance,
   stream: List<u8>,
   told: List<Told> = [],
-  inks: List<Ink> = [],           // Their counts of messages are positions in `told`, from 1.
-  rounds: List<(Int, Int)> = [],  // The slots that each whole round starts and ends at.
-  closing: Int,                   // The slot that the closing copy starts at.
+  strokes: List<SentStroke> = [],  // Their counts of messages are positions in `told`, from 1.
+  rounds: List<(Int, Int)> = [],   // The slots that each whole round starts and ends at.
+  closing: Int,                    // The slot that the closing copy starts at.
 }
 
 pub fn watch(take deeds: List<Timed>, rate: Allowance, percent: Percent) -> Run {
@@ -92,7 +92,7 @@ fn Run.split(edit self) -> Int {
 
 // ## What the messages say
 
-fn Ink.marks(self, is_main: Bool) -> List<Mark> {
+fn SentStroke.marks(self, is_main: Bool) -> List<Mark> {
   List
     .filled_by(@points.size, index => Mark { index, point: @points[index] })
     .filter(mark => (@arrivals[mark.index] == @drawn_by) == is_main)
@@ -100,22 +100,22 @@ fn Ink.marks(self, is_main: Bool) -> List<Mark> {
 
 // Each fact is true when it's sent. While a point is missing, the next to go is the furthest.
 fn Run.check_facts(edit self) {
-  var delivered = 0, worst = List<Miss?>()
+  var delivered = 0, worst = List<MissingPoint?>()
   for i, told in copy @told {
     count = i + 1
     if told.is_event {
       match copy @deeds[delivered].deed {
         :draw(points) => {
-          expect told.fact is :shape(id, shape) and id == @inks.size and shape.is_last
+          expect told.fact is :shape(id, shape) and id == @strokes.size and shape.is_last
           main = outline.main_points(points)
           arrivals =
             List.filled_by(points.size, at => if main.has(at) { some(count) } else { none })
-          @inks.push(Ink { points, arrivals, drawn_by: count })
-          worst.push(@inks[@inks.size - 1].worst_miss(count))
+          @strokes.push(SentStroke { points, arrivals, drawn_by: count })
+          worst.push(@strokes[@strokes.size - 1].furthest_missing(count))
         }
         :erase(id) => {
           expect told.fact == :gone(id, id)
-          @inks[id].erased_by = count
+          @strokes[id].erased_by = count
           worst[id] = none
         }
       }
@@ -126,36 +126,38 @@ fn Run.check_facts(edit self) {
     match told.fact {
       :idle => {}
       :tally(tally) | :end(tally) => {
-        surviving = @inks.count(ink => ink.erased_by is none)
-        expect tally == Tally { drawn: @inks.size, surviving, allowance: @rate }
+        surviving = @strokes.count(stroke => stroke.erased_by is none)
+        expect tally == Tally { drawn: @strokes.size, surviving, allowance: @rate }
         expect (told.fact is :end(_)) == (told.end == @stream.size)
       }
-      :gone(first, last) => expect @inks[first..=last].all(ink => ink.erased_by is not none)
+      :gone(first, last) =>
+        expect @strokes[first..=last].all(stroke => stroke.erased_by is not none)
       :shape(id, shape) => {
-        main = @inks[id].marks(true)[shape.earlier..]
-        expect @inks[id].erased_by is none and main[..shape.marks.size] == shape.marks
+        main = @strokes[id].marks(true)[shape.earlier..]
+        expect @strokes[id].erased_by is none and main[..shape.marks.size] == shape.marks
         expect shape.is_last == (shape.marks.size == main.size)
         expect not told.is_event or shape.earlier == 0
       }
       :points(id, marks) => {
-        expect @inks[id].erased_by is none
-        expect marks.all(mark => mark.point == @inks[id].points[mark.index])
-        if worst.any(miss => miss is not none) {
-          expect worst.find_min_by(miss => -(miss?.error else -1)) == id
+        expect @strokes[id].erased_by is none
+        expect marks.all(mark => mark.point == @strokes[id].points[mark.index])
+        if worst.any(point => point is not none) {
+          expect worst.find_min_by(point => -(point?.error else -1)) == id
           expect marks.size == 1 and worst[id]?.index == marks[0].index
-          @inks[id].arrivals[marks[0].index] = count
-          worst[id] = @inks[id].worst_miss(count)
+          @strokes[id].arrivals[marks[0].index] = count
+          worst[id] = @strokes[id].furthest_missing(count)
         }
       }
     }
 
     // The closing copy starts as soon as there's nothing new to send.
-    expect (told.end >= @closing) == (delivered == @deeds.size and worst.all(miss => miss is none))
+    expect (told.end >= @closing)
+      == (delivered == @deeds.size and worst.all(point => point is none))
   }
 }
 
 fn Run.is_polish(self, i: Int) -> Bool {
-  @told[i].fact is :points(id, marks) and @inks[id].arrivals[marks[0].index] == i + 1
+  @told[i].fact is :points(id, marks) and @strokes[id].arrivals[marks[0].index] == i + 1
 }
 
 // ## Repeats
@@ -172,7 +174,8 @@ fn Run.check_rounds(edit self) {
     if told.start == @closing { start = none }
     if not told.is_of_round() { continue }
     if start is none {
-      (start, until, next, main_sent) = (told.start, @inks.count(ink => ink.drawn_by <= i), 0, 0)
+      (start, until, next, main_sent) =
+        (told.start, @strokes.count(stroke => stroke.drawn_by <= i), 0, 0)
     }
 
     match told.fact {
@@ -201,9 +204,9 @@ fn Run.check_rounds(edit self) {
 // The finer points on the board after some messages, as a stroke and an index each.
 fn Run.finer_points(self, messages: Int) -> List<(Int, Int)> {
   var found = List<(Int, Int)>()
-  for id, ink in @inks {
-    if ink.is_on_board(messages) {
-      found += ink.marks(false).map(mark => (Int(id), Int(mark.index)))
+  for id, stroke in @strokes {
+    if stroke.is_on_board(messages) {
+      found += stroke.marks(false).map(mark => (Int(id), Int(mark.index)))
     }
   }
 
@@ -221,7 +224,7 @@ fn Run.check_reviews(self) {
       in_closing += repeated
     } else if not @is_polish(i) {
       finer = @finer_points(i)
-      var left = finer.filter(point => point > last and @inks[point.0].drawn_by <= began)
+      var left = finer.filter(point => point > last and @strokes[point.0].drawn_by <= began)
       if left.is_empty() { (left, began) = (finer, i) }
 
       expect left[..marks.size] == repeated
@@ -235,12 +238,12 @@ fn Run.check_reviews(self) {
 // While the board has finer points, rounds keep within a message of their share.
 fn Run.check_shares(self, percent: Percent) {
   longest = @told.map(told => told.end - told.start).max() else 0
-  detailed = @inks.filter(ink => ink.main_count() < ink.points.size)
+  detailed = @strokes.filter(stroke => stroke.main_count() < stroke.points.size)
   var spare = 0, in_rounds = 0
   for i, told in @told {
     if told.start >= @closing { break }
     if told.is_event or told.fact is :idle { continue }
-    if not detailed.any(ink => ink.is_on_board(i)) {
+    if not detailed.any(stroke => stroke.is_on_board(i)) {
       (spare, in_rounds) = (0, 0)
       continue
     }

@@ -91,12 +91,12 @@ test "a pupil who hears everything refuses any lesson with other events, or late
 // A stroke may differ in the points that were never sent, because it was erased first.
 fn agrees(run: Run, other: Timed, real: Timed, event: Told) -> Bool {
   (:draw(points), :shape(id, _)) = (other.deed, event.fact) else return other.deed == real.deed
-  ink = run.inks[id]
-  points.size == ink.points.size
+  stroke = run.strokes[id]
+  points.size == stroke.points.size
     and List
       .filled_by(
         points.size,
-        index => ink.arrivals[index] is none or points[index] == ink.points[index],
+        index => stroke.arrivals[index] is none or points[index] == stroke.points[index],
       )
       .all(is_same => is_same)
 }
