@@ -17,7 +17,7 @@ pub type Teacher {
   lines: List<Line> = [],  // Those that haven't been taken back.
   drawn: ProofOnly<List<Points>> = proof_only([]),  // By number.
 }
-  // Rule 11. What's sent leaves just the strokes that the remaining lines would have left.
+  // Rule 3. What's sent leaves just the strokes that the remaining lines would have left.
   claim stand_for(@ids, @drawn, board_after(@lesson.events))
   claim every number, id in @ids {
     id < @lesson.is_on_board.size and @lesson.is_on_board[id] == shows(@lines, number)

@@ -49,7 +49,7 @@ pub fn Ink.marks(self) -> List<Mark> {
 
 // Returns true if a point is past the stroke's end, or isn't the one that was heard before.
 fn Ink.contradicts(self, marks: Marks) -> Bool {
-  // Rule 14. The teacher's own points never contradict each other.
+  // Rule 11. The teacher's own points never contradict each other.
   claim every drawing: Drawing {
     if @is_of(drawing) and truth.are_of(marks, drawing.points) { not result }
   }
