@@ -60,6 +60,27 @@ test "the allowance comes from any tally" {
   expect open(overwritten(0, 8, 0)[..17]) is some(recording) and recording.allowance is none
 }
 
+test "a tally that's spelled inside another message gives no allowance" {
+  var spelled_count = 0
+  for drawn in 0..2 {
+    for allowance in 1..128 {
+      // A rough shape of four steps has them from slot 4. Few tallies read as such steps.
+      var inner = List.filled(4, u8(0))
+      frame.put(edit inner, :tally(Tally { drawn, surviving: 0, allowance }))
+      shape = fact.read(concat([[4, 4, 36], inner[4..]])) else continue
+
+      stream = frame.stream_of([shape])
+      if frame.tally_at(stream, 4) is none { continue }
+      expect open(stream) is some(recording)
+        and recording.allowance is none
+        and recording.statements().is_empty()
+      spelled_count += 1
+    }
+  }
+
+  expect spelled_count > 0
+}
+
 test "a stroke that there hasn't been time to send is noise" {
   var stream = List<u8>()
   frame.put(edit stream, :gone(0, 1 << 40))
